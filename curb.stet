@@ -1,0 +1,1 @@
+// Says whether a vehicle may stay at a curb, and until when.

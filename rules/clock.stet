@@ -1,0 +1,41 @@
+// Reads the city's clocks. Signs give their hours in local time, while a stay is real time.
+
+must only panic explicitly
+
+import zone
+
+// Times are Unix times, in seconds. This is the last that's accepted: the start of the year 9999.
+export const max_time = 253_370_764_800
+
+pub type Time = Int where 0 <= it <= max_time
+
+pub type BadTimeZone = unreadable
+
+// A time during which the clocks aren't changed. It begins where the one before it ends.
+data Era { end: Time, offset: zone.OffsetSeconds }
+
+// Every change of a city's clocks. It takes up to 260 KB, so make one and share it.
+pub type TimeZone { eras: List<Era>, last_offset: zone.OffsetSeconds }
+
+// Reads the contents of a TZif file, such as those in a zoneinfo folder, or a POSIX TZ string such
+// as "PST8PDT,M3.2.0,M11.1.0".
+export fn TimeZone.new(definition: [u8]) -> TimeZone fails BadTimeZone {
+  source = zone.parse_tzif(definition) else fail :unreadable
+  var eras = List<Era>(), start = Moment.epoch()
+  while source.next_change(start) is some(change) and Time.of(change.seconds()) is some(end) {
+    eras.push(Era { end, offset: source.offset_at(start).seconds })
+    start = change
+  }
+
+  TimeZone { eras, last_offset: source.offset_at(start).seconds }
+}
+
+// The clocks are `offset` seconds ahead of UTC, at least until just before `until`.
+pub data Reading { offset: zone.OffsetSeconds, until: Time }
+
+pub fn TimeZone.reading(self, now: Time) -> Reading {
+  match @eras.get(@eras.partition_point(era => era.end <= now)) {
+    some(era) => Reading { offset: era.offset, until: era.end }
+    none => Reading { offset: @last_offset, until: max_time }
+  }
+}

@@ -1,0 +1,92 @@
+// What one sign asks of a vehicle, given the other signs at the same point of the curb.
+
+must only panic explicitly
+
+import ./clock { Time, TimeZone }
+import ./schedule { Schedule }
+
+// A closure, street sweeping, a loading zone and a permit zone are all `no_parking`, and differ in
+// their schedules and in the permits that lift them. A `limit` is in minutes. `free` restricts
+// nobody, and is for setting other signs aside, as on a holiday.
+pub type Rule = no_parking | limit(i32) | free
+
+pub data Sign {
+  rule: Rule,
+  // The sign covers the curb from here up to `to`, in centimeters.
+  from: Int,
+  to: Int,
+  // A sign sets aside those that have a lower precedence and are stricter than it is.
+  precedence: Int = 0,
+  schedule: Schedule = Schedule {},
+  // A vehicle with any of these permits needn't obey this sign.
+  lifted_by: [Int] = [],
+}
+
+pub fn Sign.covers(self, point: Int) -> Bool { @from <= point < @to }
+
+pub fn Sign.is_lifted(self, permits: [Int]) -> Bool {
+  @lifted_by.any(permit => permits.has(permit))
+}
+
+// Returns the seconds that a vehicle may stay while the sign is in force, or none if there's no
+// limit.
+pub fn Sign.allowance(self) -> Int? {
+  match @rule {
+    :no_parking => 0
+    :limit(minutes) => Int(minutes) * 60
+    :free => none
+  }
+}
+
+// Permits play no part in this, so that lifting one sign can't change what another asks.
+fn Sign.sets_aside(self, other: Sign) -> Bool {
+  theirs = other.allowance() else return false
+  ours = @allowance() else return @precedence > other.precedence
+  @precedence > other.precedence and ours > theirs
+}
+
+// Whether a sign is in force, which stays so at least until just before `until`.
+data Phase { is_in_force: Bool, until: Time }
+
+fn Sign.phase(self, neighbors: [Sign], zone: TimeZone, now: Time) -> Phase {
+  clocks = zone.reading(now)
+  var until = min(clocks.until, @schedule.steady_until(now, clocks.offset))
+  if not @schedule.is_posted(now, clocks.offset) { return Phase { is_in_force: false, until } }
+
+  for other in neighbors {
+    if not other.sets_aside(self) { continue }
+    steady_until = other.schedule.steady_until(now, clocks.offset)
+    if other.schedule.is_posted(now, clocks.offset) {
+      return Phase { is_in_force: false, until: min(clocks.until, steady_until) }
+    }
+
+    until = min(until, steady_until)
+  }
+
+  Phase { is_in_force: true, until }
+}
+
+// Returns when this sign makes a vehicle leave a point, or `horizon` if it doesn't before then.
+// `neighbors` are all the signs that cover that point.
+pub fn Sign.deadline(
+  self,
+  neighbors: [Sign],
+  zone: TimeZone,
+  arrival: Time,
+  horizon: Time,
+) -> Time {
+  var left = @allowance() else return horizon
+  var now = arrival
+  while now < horizon {
+    phase = @phase(neighbors, zone, now)
+    until = min(phase.until, horizon)
+    if phase.is_in_force {
+      if until - now > left { return now + left }
+      left -= until - now
+    }
+
+    now = until
+  }
+
+  horizon
+}

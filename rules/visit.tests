@@ -1,0 +1,72 @@
+import ./helpers { at, daily, utc }
+import ./schedule { Schedule }
+
+const resident = 1
+const commercial = 2
+const noon = at("2027-01-06 12:00")
+const horizon = at("2027-01-13 12:00")
+
+const two_hours = Sign { rule: :limit(120), from: 0, to: 5000, lifted_by: [resident] }
+
+const loading = Sign {
+  rule: :no_parking,
+  from: 1000,
+  to: 2000,
+  precedence: 5,
+  lifted_by: [commercial],
+}
+
+fn stay_at(signs: [Sign], position: Int, permits: [Int] = []) -> Stay {
+  zone = utc()
+  Visit { signs, zone, permits, arrival: noon }.stay(position, position + 500, horizon)
+}
+
+fn hours(count: Int, sign: Size) -> Stay { Stay { departure: noon + count * 3600, sign } }
+
+test "with no sign in the way, a stay lasts to the horizon" {
+  expect stay_at([], 0) == Stay { departure: horizon, sign: none }
+  expect stay_at([two_hours], 5000) == Stay { departure: horizon, sign: none }
+  expect stay_at([Sign { ..two_hours, rule: :limit(7 * 1440) }], 0).sign is none
+}
+
+test "a bumper may touch a zone, but not reach a centimeter into it" {
+  expect stay_at([two_hours, loading], each(500, 2000)) == hours(2, 0)
+  expect stay_at([two_hours, loading], each(501, 1999)) == hours(0, 1)
+}
+
+test "a short zone under the middle of a vehicle counts" {
+  expect stay_at([Sign { ..loading, from: 250, to: 251 }], 0) == hours(0, 0)
+}
+
+test "a sign is only set aside where the other one reaches" {
+  bay = Sign { rule: :free, from: 1000, to: 1500, precedence: 9 }
+  expect stay_at([loading, bay], 1000).sign is none
+  expect stay_at([loading, bay], 1001) == hours(0, 0)
+}
+
+test "a permit lifts the signs that name it, and not those beneath them" {
+  sweeping = Sign {
+    rule: :no_parking,
+    from: 0,
+    to: 5000,
+    schedule: Schedule { hours: [daily(17, 18)] },
+  }
+
+  signs = [two_hours, loading, sweeping]
+  expect stay_at(signs, 1200, [resident]) == hours(0, 1)
+  expect stay_at(signs, 1200, [commercial]) == hours(2, 0)
+  expect stay_at(signs, 1200, [commercial, resident]) == hours(5, 2)
+}
+
+test "a lifted limit still sets aside the ban beneath it" {
+  signs = [loading, Sign { ..two_hours, precedence: 9 }]
+  expect stay_at(signs, 1200) == hours(2, 1)
+  expect stay_at(signs, 1200, [resident]).sign is none
+}
+
+test "of signs that end a stay together, the highest precedence is named, and then the first" {
+  front = Sign { ..loading, from: 1400 }
+  expect stay_at([loading, Sign { ..front, precedence: 6 }], 1000) == hours(0, 1)
+  expect stay_at([front, loading], 1000) == hours(0, 0)
+  expect stay_at([loading, front], 1000) == hours(0, 0)
+}

@@ -1,1 +1,62 @@
 // Says whether a vehicle may stay at a curb, and until when.
+
+must only panic explicitly
+
+import ./rules/clock { Time, TimeZone }
+import ./rules/flaw { Flaw, find_flaw }
+import ./rules/sign { Sign }
+import ./rules/visit { Stay, Visit }
+
+// One side of a street, from 0 to `length` centimeters. Where it has no sign, anyone may park.
+pub data Curb { length: Int, signs: [Sign] }
+
+pub data Query {
+  // The vehicle reaches from here up to `position + length`, in centimeters.
+  position: Int,
+  length: Int,
+  // The caller's own numbers for permits, as in a sign's `lifted_by`.
+  permits: [Int] = [],
+  // A Unix time, in seconds.
+  arrival: Int,
+  // The Unix time up to which to look, such as a month after the arrival. It may be `max_time`.
+  horizon: Int,
+}
+
+pub data Answer {
+  // How long the vehicle may stay where it is.
+  stay: Stay,
+}
+
+pub data BadSign { index: Size, flaw: Flaw }
+
+pub type Problem =
+  // The curb's length isn't positive.
+  | bad_curb
+  | bad_sign(BadSign)
+  // The vehicle's length isn't positive, or it reaches past an end of the curb.
+  | bad_vehicle
+  // The arrival or the horizon isn't from 0 to `max_time`, or the horizon isn't after the arrival.
+  | bad_times
+
+// Returns the first thing that's wrong with a curb. `check` refuses such a curb too, but this finds
+// it as it's loaded.
+export fn Curb.problem(self) -> Problem? {
+  if @length <= 0 { return :bad_curb }
+  for index, sign in @signs {
+    if find_flaw(sign) is some(flaw) { return :bad_sign(BadSign { index, flaw }) }
+  }
+
+  none
+}
+
+// Says how long a vehicle may stay. It keeps nothing, and the answer has nothing to free.
+export fn Curb.check(self, zone: TimeZone, query: Query) -> Answer fails Problem {
+  if @problem() is some(problem) { fail problem }
+  if query.length <= 0 or not 0 <= query.position <= @length - query.length { fail :bad_vehicle }
+  arrival = Time.of(query.arrival) else fail :bad_times
+  horizon = Time.of(query.horizon) else fail :bad_times
+  if horizon <= arrival { fail :bad_times }
+
+  visit = Visit { signs: @signs, zone, permits: query.permits, arrival }
+  Answer { stay: visit.stay(query.position, query.position + query.length, horizon) }
+}

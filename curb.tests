@@ -1,0 +1,42 @@
+import ./rules/clock { max_time }
+import ./rules/helpers { at, utc }
+
+const noon = at("2027-01-06 12:00")
+const two_hours = Sign { rule: :limit(120), from: 0, to: 3000 }
+const street = Curb { length: 5000, signs: [two_hours] }
+const car = Query { position: 0, length: 500, arrival: noon, horizon: max_time }
+
+test "an arrival partway through a minute gets the whole limit" {
+  answer = street.check(utc(), Query { ..car, arrival: noon + 59 })
+  expect answer.stay == Stay { departure: noon + 7259, sign: 0 }
+}
+
+test "a curb with a bad sign is refused, even if that's far from the vehicle" {
+  curb = Curb { ..street, signs: [two_hours, Sign { ..two_hours, from: 4000 }] }
+  expect curb.problem() == :bad_sign(BadSign { index: 1, flaw: :empty_extent })
+  expect curb.check(utc(), car) fails :bad_sign(BadSign { index: 1, flaw: :empty_extent })
+  expect Curb { ..street, length: each(0, Int.min_value()) }.check(utc(), car) fails :bad_curb
+}
+
+test "a vehicle has to be on the curb" {
+  expect street.check(utc(), Query { ..car, position: 4500 }).stay.departure == max_time
+  expect street.check(utc(), Query {
+    ..car,
+    position: each(-1, 4501, Int.max_value()),
+  }) fails :bad_vehicle
+
+  expect street.check(utc(), Query {
+    ..car,
+    length: each(0, 5001, Int.min_value(), Int.max_value()),
+  }) fails :bad_vehicle
+}
+
+test "times have to be in range and in order" {
+  expect street.check(utc(), Query {
+    ..car,
+    arrival: each(-1, max_time, noon * 1000),
+  }) fails :bad_times
+
+  expect street.check(utc(), Query { ..car, horizon: each(0, noon, max_time + 1) }) fails :bad_times
+  expect street.check(utc(), Query { ..car, arrival: max_time - 1 }).stay.departure == max_time
+}

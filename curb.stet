@@ -5,6 +5,7 @@ must only panic explicitly
 import ./rules/clock { Time, TimeZone }
 import ./rules/flaw { Flaw, find_flaw }
 import ./rules/sign { Sign }
+import ./rules/stretch { Spot, Stretch, nearest_stretch }
 import ./rules/visit { Stay, Visit }
 
 // One side of a street, from 0 to `length` centimeters. Where it has no sign, anyone may park.
@@ -25,6 +26,8 @@ pub data Query {
 pub data Answer {
   // How long the vehicle may stay where it is.
   stay: Stay,
+  // The nearest stretch of this curb that allows longer, for the same arrival and horizon.
+  longer: Stretch?,
 }
 
 pub data BadSign { index: Size, flaw: Flaw }
@@ -49,7 +52,8 @@ export fn Curb.problem(self) -> Problem? {
   none
 }
 
-// Says how long a vehicle may stay. It keeps nothing, and the answer has nothing to free.
+// Says how long a vehicle may stay, and where it could stay longer. It keeps nothing, and the
+// answer has nothing to free.
 export fn Curb.check(self, zone: TimeZone, query: Query) -> Answer fails Problem {
   if @problem() is some(problem) { fail problem }
   if query.length <= 0 or not 0 <= query.position <= @length - query.length { fail :bad_vehicle }
@@ -58,5 +62,9 @@ export fn Curb.check(self, zone: TimeZone, query: Query) -> Answer fails Problem
   if horizon <= arrival { fail :bad_times }
 
   visit = Visit { signs: @signs, zone, permits: query.permits, arrival }
-  Answer { stay: visit.stay(query.position, query.position + query.length, horizon) }
+  stay = visit.stay(query.position, query.position + query.length, horizon)
+  if stay.departure == horizon { return Answer { stay, longer: none } }
+
+  spot = Spot { position: query.position, length: query.length, curb_length: @length }
+  Answer { stay, longer: nearest_stretch(visit, spot, stay.departure + 1, horizon) }
 }

@@ -40,3 +40,16 @@ test "times have to be in range and in order" {
   expect street.check(utc(), Query { ..car, horizon: each(0, noon, max_time + 1) }) fails :bad_times
   expect street.check(utc(), Query { ..car, arrival: max_time - 1 }).stay.departure == max_time
 }
+
+test "a longer stretch is offered only if a sign ends the stay" {
+  stay = Stay { departure: max_time, sign: none }
+  expect street.check(utc(), car).longer == Stretch { from: 3000, to: 5000, position: 3000, stay }
+  expect street.check(utc(), Query { ..car, position: 3000 }) == Answer { stay, longer: none }
+}
+
+test "the largest positions don't overflow" {
+  far = Int.max_value()
+  curb = Curb { length: far, signs: [Sign { ..two_hours, from: Int.min_value(), to: far - 500 }] }
+  expect curb.check(utc(), car).longer?.position == far - 500
+  expect curb.check(utc(), Query { ..car, length: far }).longer is none
+}

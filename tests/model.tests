@@ -1,0 +1,191 @@
+// Compares the library with a slow model, which walks every minute of a stay at every centimeter of
+// a tiny curb. The model shares only types with the library, and reads the clocks by the zone
+// library.
+
+import random
+import time
+import zone
+import /curb { Answer, Curb, Query }
+import /rules/clock { TimeZone }
+import /rules/helpers { at }
+import /rules/schedule { Hours, Schedule }
+import /rules/sign { Rule, Sign }
+import /rules/stretch { Stretch }
+import /rules/visit { Stay }
+
+fn is_chosen(hours: Hours, date: time.Date) -> Bool {
+  same_weekdays = date.with_day(1).through(date).count(each => each.weekday() == date.weekday())
+  is_last = date.plus_days(7)?.month != date.month
+  has_bit(hours.days, date.weekday())
+    and (hours.only_months == 0 or has_bit(hours.only_months, date.month))
+    and (hours.only_weeks == 0
+      or has_bit(hours.only_weeks, same_weekdays)
+      or (is_last and has_bit(hours.only_weeks, 6)))
+}
+
+fn has_bit(bits: Int, nth: Int) -> Bool { bits / 2.pow(nth - 1) % 2 == 1 }
+
+fn is_up(schedule: Schedule, clocks: zone.Zone, now: Int) -> Bool {
+  if not (schedule.starts else now) <= now < (schedule.ends else now + 1) { return false }
+
+  wall = clocks.to_local(Moment.from_seconds(now))
+  minute = wall.time.hour * 60 + wall.time.minute
+  yesterday = wall.date.plus_days(-1) else panic("no such day")
+  schedule.hours.is_empty() or schedule.hours.any(hours => {
+    end = if hours.end < hours.start { hours.end + 1440 } else { hours.end }
+    (hours.start <= minute < end and is_chosen(hours, wall.date))
+      or (minute + 1440 < end and is_chosen(hours, yesterday))
+  })
+}
+
+fn minutes_allowed(sign: Sign) -> Int {
+  match sign.rule {
+    :no_parking => 0
+    :limit(minutes) => minutes
+    :free => Int.max_value()
+  }
+}
+
+// Returns the first minute that's illegal at a point, once for each sign that it breaks.
+fn offenses_at(signs: [Sign], clocks: zone.Zone, query: Query, point: Int) -> List<Stay> {
+  var counted = List.filled(signs.size, 0), offenses = List<Stay>()
+  for now in query.arrival..query.horizon by 60 {
+    up = signs.map(sign => sign.from <= point < sign.to and is_up(sign.schedule, clocks, now))
+    for i, sign in signs {
+      if not up[i] or query.permits.any(permit => sign.lifted_by.has(permit)) { continue }
+
+      var is_in_force = true
+      for j, other in signs {
+        is_above = up[j] and other.precedence > sign.precedence
+        if is_above and minutes_allowed(other) > minutes_allowed(sign) { is_in_force = false }
+      }
+
+      if is_in_force { counted[i] += 1 }
+      if counted[i] > minutes_allowed(sign) { offenses.push(Stay { departure: now, sign: i }) }
+    }
+
+    if not offenses.is_empty() { break }
+  }
+
+  offenses
+}
+
+fn first_of(offenses: [List<Stay>], signs: [Sign], horizon: Int) -> Stay {
+  first = offenses.flat_map(each => each).min_by(stay => {
+    index = stay.sign else panic("an offense has a sign")
+    (stay.departure, -signs[index].precedence, index)
+  })
+
+  first else Stay { departure: horizon, sign: none }
+}
+
+fn model(curb: Curb, clocks: zone.Zone, query: Query) -> Answer {
+  offenses = List.filled_by(curb.length, point => offenses_at(curb.signs, clocks, query, point))
+  stay =
+    first_of(offenses[query.position..query.position + query.length], curb.signs, query.horizon)
+  is_better =
+    offenses.map(each => first_of([each], curb.signs, query.horizon).departure > stay.departure)
+
+  var options = List<Stretch>()
+  for position in 0..=curb.length - query.length {
+    there = first_of(offenses[position..position + query.length], curb.signs, query.horizon)
+    if there.departure <= stay.departure { continue }
+
+    var from = position, to = position
+    while is_better.get(from - 1) == true { from -= 1 }
+    while is_better.get(to) == true { to += 1 }
+    options.push(Stretch { from, to, position, stay: there })
+  }
+
+  longer = options.min_by(each => ((each.position - query.position).abs(), -each.stay.departure))
+  Answer { stay, longer }
+}
+
+// ---- Random streets ----
+
+// Each of these is shortly before the clocks change, or before an awkward end of a month.
+const settings: List<(Text, Text)> = [
+  ("PST8PDT,M3.2.0,M11.1.0", "2027-03-13 22:00"),
+  ("PST8PDT,M3.2.0,M11.1.0", "2027-11-06 22:00"),
+  ("<-04>4<-03>,M9.1.6/24,M4.1.6/24", "2027-04-03 15:00"),
+  ("<-04>4<-03>,M9.1.6/24,M4.1.6/24", "2027-09-04 15:00"),
+  ("<+1030>-10:30<+11>-11,M10.1.0,M4.1.0", "2027-04-03 05:00"),
+  ("IST-5:30", "2028-02-28 10:00"),
+  ("EST5", "1970-01-01 00:00"),
+  ("CET-1", "9998-12-24 10:00"),
+]
+
+// Times are mostly on the half hour, so that they often tie.
+fn some_minutes(edit rng: random.Rng, below: Int) -> Int {
+  if rng.below(4) == 0 { rng.below(below) } else { 30 * rng.below(below / 30) }
+}
+
+fn some_hours(edit rng: random.Rng) -> Hours {
+  start = some_minutes(edit rng, 1440)
+  Hours {
+    days: u8(if rng.below(2) == 0 { 127 } else { 1 + rng.below(127) }),
+    start: i32(start),
+    end: i32((start + 29 + some_minutes(edit rng, 1410)) % 1440 + 1),
+    only_weeks: u8(if rng.below(3) == 0 { rng.below(64) } else { 0 }),
+    only_months: u16(if rng.below(4) == 0 { rng.below(4096) } else { 0 }),
+  }
+}
+
+fn some_sign(edit rng: random.Rng, hours: [Hours], permits: [Int], today: Int) -> Sign {
+  rule: Rule = match rng.below(6) {
+    0 | 1 => :no_parking
+    2 => :free
+    else => :limit(i32(30 + some_minutes(edit rng, 480)))
+  }
+
+  from = rng.below(10) - 2
+  starts = today + 60 * some_minutes(edit rng, 1440)
+  ends = starts + 1800 + 60 * some_minutes(edit rng, 720)
+  Sign {
+    rule,
+    from,
+    to: from + 1 + rng.below(9),
+    precedence: rng.below(3),
+    schedule: Schedule {
+      hours: hours[..rng.below(3)],
+      starts: if rng.below(4) == 0 { starts } else { none },
+      ends: if rng.below(4) == 0 { ends } else { none },
+    },
+    lifted_by: if rule is :free { permits[..0] } else { permits[rng.below(4)..] },
+  }
+}
+
+test "the library agrees with the model" {
+  set_time_limit(120s)
+  (definition, start) = settings[each(0..settings.size)]
+  city = TimeZone.new(definition)
+  clocks = zone.parse_posix(definition) else panic("no such zone")
+  today = at(start)
+  permits = [1, 2, 3]
+
+  var rng = random.new(u64(today)), with_stretch = 0, with_time = 0
+  for _ in 0..300 {
+    lines = List.filled_by(rng.below(8), _ => [some_hours(edit rng), some_hours(edit rng)])
+    var signs = List<Sign>()
+    for hours in lines { signs.push(some_sign(edit rng, hours, permits, today)) }
+
+    curb = Curb { length: 9, signs }
+    length = 1 + rng.below(3)
+    arrival = today + 60 * some_minutes(edit rng, 900)
+    query = Query {
+      position: rng.below(10 - length),
+      length,
+      permits: permits[..rng.below(3)],
+      arrival,
+      horizon: arrival + 1800 + 60 * some_minutes(edit rng, 2160),
+    }
+
+    answer = curb.check(city, query)
+    expect answer == model(curb, clocks, query)
+    with_stretch += Int(answer.longer is not none)
+    with_time += Int(arrival < answer.stay.departure < query.horizon)
+  }
+
+  // The streets have to be busy enough to test something.
+  expect with_stretch >= 60 and with_time >= 60
+}

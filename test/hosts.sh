@@ -1,0 +1,13 @@
+#!/bin/sh
+# Builds the library and its callers in C, and runs them. It runs in the package's folder.
+set -eu
+
+stet build --lib c curb.stet -o dist/c
+
+compile() {
+  cc -O2 -Wall -Wextra -Werror -iquote dist/c "hosts/c/$1.c" dist/c/curb_rt.c dist/c/libcurb.a -pthread -o "dist/$1"
+}
+
+compile parkhere
+sh hosts/c/parkhere_cases.sh >dist/parkhere.txt 2>&1
+diff -u hosts/c/parkhere_expected.txt dist/parkhere.txt

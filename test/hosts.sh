@@ -11,3 +11,6 @@ compile() {
 compile parkhere
 sh hosts/c/parkhere_cases.sh >dist/parkhere.txt 2>&1
 diff -u hosts/c/parkhere_expected.txt dist/parkhere.txt
+
+compile library_test
+dist/library_test

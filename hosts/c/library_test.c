@@ -1,0 +1,144 @@
+// Tests what only a program in C shows: bad values at the boundary, threads, and large curbs.
+#include <pthread.h>
+#include <stdio.h>
+#include <stdlib.h>
+#include <string.h>
+#include <time.h>
+
+#include "curb.h"
+
+#define EXPECT(condition) \
+  ((condition) ? (void)0 : (printf("FAILED at line %d: %s\n", __LINE__, #condition), exit(1)))
+
+enum { HOUR = 3600, DAY = 24 * HOUR };
+static const int64_t nine_am = 1799254800;  // Wednesday 6 January 2027, in San Francisco.
+static const curb_Hours daytime = {.days = curb_weekdays, .start = 8 * 60, .end = 18 * 60};
+static curb_TimeZone zone;
+
+static curb_TimeZoneOrBadTimeZone read_zone(const char *text) {
+  return curb_TimeZone_new((curb_Bytes){(const uint8_t *)text, strlen(text)});
+}
+
+static curb_Sign two_hours(int64_t from, int64_t to) {
+  return (curb_Sign){.rule = {.kind = curb_Rule_limit, .limit = 120}, .from = from, .to = to,
+                     .schedule = {.hours = {&daytime, 1}}};
+}
+
+static curb_Query car_at(int64_t position) {
+  return (curb_Query){.position = position, .length = 450, .arrival = nine_am, .horizon = nine_am + 30 * DAY};
+}
+
+static curb_Answer ask(curb_Curb curb, curb_Query query) {
+  curb_AnswerOrProblem answer = curb_Curb_check(&curb, &zone, &query);
+  EXPECT(answer.kind == curb_AnswerOrProblem_ok);
+  return answer.ok;
+}
+
+static void test_fields_left_zero(void) {
+  curb_Answer open = ask((curb_Curb){.length = 1000}, car_at(0));
+  EXPECT(open.stay.departure == nine_am + 30 * DAY && !open.stay.sign.is_some && !open.longer.is_some);
+
+  // A sign with only an extent bans everyone, always.
+  curb_Sign hydrant = {.from = 0, .to = 100};
+  curb_Answer banned = ask((curb_Curb){.length = 1000, .signs = {&hydrant, 1}}, car_at(0));
+  EXPECT(banned.stay.departure == nine_am && banned.stay.sign.is_some && banned.stay.sign.value == 0);
+  EXPECT(banned.longer.is_some && banned.longer.value.position == 100);
+}
+
+static void test_bad_input(void) {
+  EXPECT(read_zone("Pacific Time").kind == curb_TimeZoneOrBadTimeZone_failed);
+
+  curb_Sign signs[] = {two_hours(0, 500), two_hours(500, 1000)};
+  curb_Curb curb = {.length = 1000, .signs = {signs, 2}};
+  EXPECT(!curb_Curb_problem(&curb).is_some);
+
+  curb_Query query = car_at(0);
+  query.horizon = 0;
+  curb_AnswerOrProblem answer = curb_Curb_check(&curb, &zone, &query);
+  EXPECT(answer.kind == curb_AnswerOrProblem_failed && answer.failed.kind == curb_Problem_bad_times);
+
+  signs[1].rule.limit = -120;
+  curb_ProblemOrNone problem = curb_Curb_problem(&curb);
+  EXPECT(problem.is_some && problem.value.kind == curb_Problem_bad_sign);
+  EXPECT(problem.value.bad_sign.index == 1 && problem.value.bad_sign.flaw == curb_Flaw_bad_limit);
+
+  // A kind that doesn't exist stops the call, which curb_TRY survives.
+  signs[1].rule.kind = 99;
+  query = car_at(0);
+  curb_Heap heap = {0};
+  EXPECT(curb_TRY(&heap, answer = curb_Curb_check(&curb, &zone, &query)) != curb_RETURNED);
+  curb_free_heap(&heap);
+  curb.signs.size = 1;
+  EXPECT(ask(curb, query).stay.departure == nine_am + 2 * HOUR);
+}
+
+static void *ask_repeatedly(void *curb) {
+  for (int i = 0; i < 20000; i++) {
+    curb_Query query = car_at(i % 500);
+    query.arrival += i;
+    curb_Answer answer = ask(*(const curb_Curb *)curb, query);
+    EXPECT(answer.stay.departure == query.arrival + 2 * HOUR && answer.longer.value.position == 500);
+  }
+  return NULL;
+}
+
+static void test_threads_share_a_curb_and_a_zone(void) {
+  curb_Sign sign = two_hours(0, 500);
+  curb_Curb curb = {.length = 1000, .signs = {&sign, 1}};
+  pthread_t threads[4];
+  for (int i = 0; i < 4; i++) EXPECT(pthread_create(&threads[i], NULL, ask_repeatedly, &curb) == 0);
+  for (int i = 0; i < 4; i++) EXPECT(pthread_join(threads[i], NULL) == 0);
+}
+
+static curb_Answer ask_and_time(const char *what, curb_Curb curb, curb_Query query) {
+  curb_Answer answer;
+  long calls = 0;
+  clock_t start = clock();
+  do {
+    answer = ask(curb, query);
+    calls++;
+  } while (clock() - start < CLOCKS_PER_SEC / 10);
+  printf("%s, signs: %zu, %.1f us\n", what, curb.signs.size, (clock() - start) * 1e6 / CLOCKS_PER_SEC / calls);
+  return answer;
+}
+
+// Each point is under `depth` signs, and the only better place is at the far end.
+static void test_long_curb(int count, int depth) {
+  curb_Sign *signs = calloc(count, sizeof *signs);
+  EXPECT(signs);
+  for (int i = 0; i < count; i++) signs[i] = two_hours(i * 100, (i + depth) * 100);
+  int64_t end = signs[count - 1].to;
+
+  curb_Answer answer = ask_and_time("far stretch", (curb_Curb){end + 450, {signs, count}}, car_at(0));
+  EXPECT(answer.stay.departure == nine_am + 2 * HOUR && answer.longer.value.position == end);
+  free(signs);
+}
+
+// A ban that's set aside every day has to be followed day by day, all the way to the horizon.
+static void test_farthest_horizon(void) {
+  curb_Sign signs[] = {two_hours(0, 450), two_hours(0, 450)};
+  signs[0].rule.kind = curb_Rule_no_parking;
+  signs[1].rule.kind = curb_Rule_free;
+  signs[1].precedence = 1;
+
+  curb_Query query = car_at(0);
+  query.horizon = curb_max_time;
+  curb_Answer answer = ask_and_time("to the year 9999", (curb_Curb){450, {signs, 2}}, query);
+  EXPECT(answer.stay.departure == curb_max_time && !answer.stay.sign.is_some);
+}
+
+int main(void) {
+  curb_TimeZoneOrBadTimeZone made = read_zone("PST8PDT,M3.2.0,M11.1.0");
+  EXPECT(made.kind == curb_TimeZoneOrBadTimeZone_ok);
+  zone = made.ok;
+
+  test_fields_left_zero();
+  test_bad_input();
+  test_threads_share_a_curb_and_a_zone();
+  test_long_curb(20, 4);
+  test_long_curb(1000, 4);
+  test_long_curb(10000, 4);
+  test_long_curb(200, 200);
+  test_farthest_horizon();
+  curb_drop_TimeZone(&zone);
+}

@@ -16,6 +16,16 @@ data Era { end: Time, offset: zone.OffsetSeconds }
 
 // Every change of a city's clocks. It takes up to 260 KB, so make one and share it.
 pub type TimeZone { eras: List<Era>, last_offset: zone.OffsetSeconds }
+  claim every i in 0..@eras.size {
+    every j in i..@eras.size { @eras[i].end <= @eras[j].end }
+  }
+
+pub spec fn TimeZone.offset_at(self, now: Time) -> zone.OffsetSeconds {
+  match @eras.find_where(era => now < era.end) {
+    some(index) => @eras[index].offset
+    none => @last_offset
+  }
+}
 
 // Reads the contents of a TZif file, such as those in a zoneinfo folder, or a POSIX TZ string such
 // as "PST8PDT,M3.2.0,M11.1.0".
@@ -23,6 +33,11 @@ export fn TimeZone.new(definition: [u8]) -> TimeZone fails BadTimeZone {
   source = zone.parse_tzif(definition) else fail :unreadable
   var eras = List<Era>(), start = Moment.epoch()
   while source.next_change(start) is some(change) and Time.of(change.seconds()) is some(end) {
+    invariant every era in eras { era.end <= start.seconds() }
+    invariant every i in 0..eras.size {
+      every j in i..eras.size { eras[i].end <= eras[j].end }
+    }
+
     eras.push(Era { end, offset: source.offset_at(start).seconds })
     start = change
   }
@@ -34,6 +49,12 @@ export fn TimeZone.new(definition: [u8]) -> TimeZone fails BadTimeZone {
 pub data Reading { offset: zone.OffsetSeconds, until: Time }
 
 pub fn TimeZone.reading(self, now: Time) -> Reading {
+  claim now < result.until or now == max_time
+  claim result.offset == @offset_at(now)
+  claim every later: Time {
+    if now <= later < result.until { @offset_at(later) == result.offset }
+  }
+
   match @eras.get(@eras.partition_point(era => era.end <= now)) {
     some(era) => Reading { offset: era.offset, until: era.end }
     none => Reading { offset: @last_offset, until: max_time }

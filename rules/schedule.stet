@@ -60,6 +60,11 @@ pub fn Schedule.is_posted(self, now: Time, offset: OffsetSeconds) -> Bool {
 
 // Returns a time before which `is_posted` stays as it is now, unless the clocks are changed.
 pub fn Schedule.steady_until(self, now: Time, offset: OffsetSeconds) -> Int {
+  claim now < result or now == max_time
+  claim every later: Time {
+    if now <= later < result { @is_posted(later, offset) == @is_posted(now, offset) }
+  }
+
   if @starts is some(starts) and now < starts { return starts }
   var until = @ends else max_time
   if now >= until { return max_time }
@@ -84,6 +89,11 @@ fn Hours.include(self, local: LocalTime) -> Bool {
 
 // Returns the next time at which the hours may start or end, or else the next midnight.
 fn Hours.steady_until(self, local: LocalTime) -> Int {
+  claim local < result <= local + seconds_per_day
+  claim every later: LocalTime {
+    if local <= later < result { @include(later) == @include(local) }
+  }
+
   second = local.floor_mod(seconds_per_day)
   var next = seconds_per_day
   if second < Int(@start) * 60 { next = min(next, Int(@start) * 60) }

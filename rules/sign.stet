@@ -2,7 +2,8 @@
 
 must only panic explicitly
 
-import ./clock { Time, TimeZone }
+import ./clock { Time, TimeZone, max_time }
+import ./law
 import ./schedule { Schedule }
 
 // A closure, street sweeping, a loading zone and a permit zone are all `no_parking`, and differ in
@@ -40,6 +41,10 @@ pub fn Sign.allowance(self) -> Int? {
 
 // Permits play no part in this, so that lifting one sign can't change what another asks.
 fn Sign.sets_aside(self, other: Sign) -> Bool {
+  claim if law.is_sound(self) and law.is_sound(other) {
+    result == (@precedence > other.precedence and law.allows_longer(self, other))
+  }
+
   theirs = other.allowance() else return false
   ours = @allowance() else return @precedence > other.precedence
   @precedence > other.precedence and ours > theirs
@@ -49,11 +54,24 @@ fn Sign.sets_aside(self, other: Sign) -> Bool {
 data Phase { is_in_force: Bool, until: Time }
 
 fn Sign.phase(self, neighbors: [Sign], zone: TimeZone, now: Time) -> Phase {
+  proved require law.is_sound(self), every other in neighbors { law.is_sound(other) }
+  claim now < result.until or now == max_time
+  claim every later: Time {
+    if now <= later < result.until {
+      law.is_in_force(self, neighbors, zone, later) == result.is_in_force
+    }
+  }
+
   clocks = zone.reading(now)
   var until = min(clocks.until, @schedule.steady_until(now, clocks.offset))
   if not @schedule.is_posted(now, clocks.offset) { return Phase { is_in_force: false, until } }
 
-  for other in neighbors {
+  for index, other in neighbors {
+    invariant 0 <= until <= clocks.until and (now < until or now == max_time)
+    invariant every later: Time {
+      if now <= later < until { law.is_in_force(self, neighbors[..index], zone, later) }
+    }
+
     if not other.sets_aside(self) { continue }
     steady_until = other.schedule.steady_until(now, clocks.offset)
     if other.schedule.is_posted(now, clocks.offset) {
@@ -75,13 +93,28 @@ pub fn Sign.deadline(
   arrival: Time,
   horizon: Time,
 ) -> Time {
+  proved require law.is_sound(self), every other in neighbors { law.is_sound(other) }
+  proved require arrival <= horizon
+  claim arrival <= result <= horizon
+  claim law.obeys(self, neighbors, zone, arrival, result)
+  claim if result < horizon { not law.obeys(self, neighbors, zone, arrival, result + 1) }
+
   var left = @allowance() else return horizon
   var now = arrival
   while now < horizon {
+    invariant arrival <= now <= horizon and left >= 0
+    invariant @allowance() is some(all)
+      and left == all - law.counted(self, neighbors, zone, arrival, now)
+
     phase = @phase(neighbors, zone, now)
     until = min(phase.until, horizon)
+    proof law.count_over_phase(self, neighbors, zone, arrival, now, until, phase.is_in_force)
     if phase.is_in_force {
-      if until - now > left { return now + left }
+      if until - now > left {
+        proof law.count_over_phase(self, neighbors, zone, arrival, now, now + left, true)
+        return now + left
+      }
+
       left -= until - now
     }
 

@@ -3,6 +3,7 @@
 
 import ./clock { Time, TimeZone }
 import ./sign { Sign }
+import ./visit { Stay, Visit }
 
 pub spec fn is_posted(sign: Sign, zone: TimeZone, now: Time) -> Bool {
   sign.schedule.is_posted(now, zone.offset_at(now))
@@ -54,6 +55,32 @@ pub spec fn obeys(
   }
 }
 
+pub spec fn signs_at(signs: [Sign], point: Int) -> [Sign] {
+  signs.filter(sign => sign.from <= point < sign.to)
+}
+
+pub spec fn breaks(visit: Visit, sign: Sign, point: Int, departure: Time) -> Bool {
+  sign.from <= point < sign.to
+    and (every permit in visit.permits { not sign.lifted_by.has(permit) })
+    and not obeys(sign, signs_at(visit.signs, point), visit.zone, visit.arrival, departure)
+}
+
+pub spec fn is_legal_at(visit: Visit, point: Int, departure: Time) -> Bool {
+  every sign in visit.signs { not breaks(visit, sign, point, departure) }
+}
+
+pub spec fn is_legal(visit: Visit, from: Int, to: Int, departure: Time) -> Bool {
+  every point in from..to { is_legal_at(visit, point, departure) }
+}
+
+// The stay lasts to the horizon, or else one more second would break the sign that it names.
+pub spec fn is_forced(visit: Visit, from: Int, to: Int, stay: Stay, horizon: Time) -> Bool {
+  index = stay.sign else return stay.departure == horizon
+  stay.departure < horizon
+    and index < visit.signs.size
+    and any point in from..to { breaks(visit, visit.signs[index], point, stay.departure + 1) }
+}
+
 // A limit that isn't positive is refused before any stay is worked out.
 pub spec fn is_sound(sign: Sign) -> Bool {
   if sign.rule is :limit(minutes) { minutes > 0 }
@@ -97,5 +124,28 @@ pub proof fn count_never_falls(
 
   if early < late {
     count_never_falls(sign, neighbors, zone, arrival, early, late - 1)
+  }
+}
+
+pub proof fn leaving_early_is_legal(visit: Visit, point: Int, early: Time, late: Time) {
+  require early <= late
+  claim every sign in visit.signs {
+    if breaks(visit, sign, point, early) { breaks(visit, sign, point, late) }
+  } by {
+    count_never_falls(sign, signs_at(visit.signs, point), visit.zone, visit.arrival, early, late)
+  }
+}
+
+// The law is the same from `start` up to `end` if no sign begins or ends between them.
+pub proof fn same_between_edges(visit: Visit, start: Int, end: Int, departure: Time) {
+  require every sign in visit.signs { not start < sign.from < end and not start < sign.to < end }
+  claim every point in start..end {
+    is_legal_at(visit, point, departure) == is_legal_at(visit, start, departure)
+  } by {
+    filter_same(
+      visit.signs,
+      sign => sign.from <= point < sign.to,
+      sign => sign.from <= start < sign.to,
+    )
   }
 }

@@ -3,6 +3,7 @@
 must only panic explicitly
 
 import ./clock { Time, TimeZone }
+import ./law
 import ./sign { Sign }
 
 // All that decides a stay, apart from where the vehicle stands.
@@ -18,10 +19,28 @@ pub data Stay {
 
 // Returns the stay of a vehicle that reaches from `from` up to `to`.
 pub fn Visit.stay(self, from: Int, to: Int, horizon: Time) -> Stay {
+  proved require @arrival <= horizon, every sign in @signs { law.is_sound(sign) }
+  claim @arrival <= result.departure <= horizon
+  claim law.is_legal(self, from, to, result.departure)
+  claim law.is_forced(self, from, to, result, horizon)
+
   var stay = Stay { departure: horizon, sign: none }, point = from
   while point < to {
+    invariant from <= point
+      and (point <= to or point == from)
+      and @arrival <= stay.departure <= horizon
+    invariant law.is_legal(self, from, point, stay.departure)
+    invariant law.is_forced(self, from, to, stay, horizon)
+
+    spec before = stay
     stay = @shorten(stay, point, horizon)
-    point = @next_edge(point, to)
+    edge = @next_edge(point, to)
+    prove every done in from..point { law.is_legal_at(self, done, stay.departure) } by {
+      law.leaving_early_is_legal(self, done, stay.departure, before.departure)
+    }
+
+    proof law.same_between_edges(self, point, edge, stay.departure)
+    point = edge
   }
 
   stay
@@ -29,6 +48,11 @@ pub fn Visit.stay(self, from: Int, to: Int, horizon: Time) -> Stay {
 
 // Returns the next point at which a sign begins or ends, or `end` if there's none before that.
 pub fn Visit.next_edge(self, point: Int, end: Int) -> Int {
+  claim result <= end and (point < result or result == end)
+  claim every sign in @signs {
+    not point < sign.from < result and not point < sign.to < result
+  }
+
   var edge = end
   for sign in @signs {
     if point < sign.from < edge { edge = sign.from }
@@ -40,14 +64,40 @@ pub fn Visit.next_edge(self, point: Int, end: Int) -> Int {
 
 // Returns what's left of a stay once it also obeys the signs at a point.
 fn Visit.shorten(self, so_far: Stay, point: Int, horizon: Time) -> Stay {
+  proved require @arrival <= so_far.departure <= horizon,
+    every sign in @signs { law.is_sound(sign) }
+  require so_far.sign is not some(named) or named < @signs.size
+  claim @arrival <= result.departure <= so_far.departure
+  claim law.is_legal_at(self, point, result.departure)
+  claim result == so_far
+    or (result.sign is some(named)
+      and named < @signs.size
+      and result.departure < horizon
+      and law.breaks(self, @signs[named], point, result.departure + 1))
+
   neighbors = @signs.filter(sign => sign.covers(point))
+  prove identical(neighbors, law.signs_at(@signs, point))
   var stay = so_far
   for index, sign in @signs {
+    invariant @arrival <= stay.departure <= so_far.departure
+    invariant every done in @signs[..index] { not law.breaks(self, done, point, stay.departure) }
+    invariant stay == so_far
+      or (stay.sign is some(named)
+        and named < @signs.size
+        and stay.departure < horizon
+        and law.breaks(self, @signs[named], point, stay.departure + 1))
+
     if not sign.covers(point) or sign.is_lifted(@permits) { continue }
 
     // This looks a second past the departure, to see a sign that ends the stay at the same time.
     far_enough = min(horizon, stay.departure + 1)
     deadline = sign.deadline(neighbors, @zone, @arrival, far_enough)
+    proof law.leaving_early_is_legal(
+      self,
+      point,
+      min(deadline, stay.departure),
+      max(deadline, stay.departure),
+    )
     if deadline == far_enough { continue }
     if deadline == stay.departure and stay.sign is some(named) and @outranks(named, index) {
       continue
@@ -60,6 +110,8 @@ fn Visit.shorten(self, so_far: Stay, point: Int, horizon: Time) -> Stay {
 }
 
 fn Visit.outranks(self, a: Size, b: Size) -> Bool {
+  require a < @signs.size, b < @signs.size
+
   if @signs[a].precedence == @signs[b].precedence { return a < b }
   @signs[a].precedence > @signs[b].precedence
 }

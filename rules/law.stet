@@ -3,6 +3,7 @@
 
 import ./clock { Time, TimeZone }
 import ./sign { Sign }
+import ./stretch { Stretch }
 import ./visit { Stay, Visit }
 
 pub spec fn is_posted(sign: Sign, zone: TimeZone, now: Time) -> Bool {
@@ -81,6 +82,32 @@ pub spec fn is_forced(visit: Visit, from: Int, to: Int, stay: Stay, horizon: Tim
     and any point in from..to { breaks(visit, visit.signs[index], point, stay.departure + 1) }
 }
 
+// The stretch is on the curb, and is all of a run that's legal until `wanted`. A vehicle fits at
+// its position, and the stay that it gives is the right one for that position.
+pub spec fn is_offer(
+  visit: Visit,
+  stretch: Stretch,
+  length: Int,
+  curb_length: Int,
+  wanted: Time,
+  horizon: Time,
+) -> Bool {
+  Stretch { from, to, position, stay } = stretch
+  0 <= from <= position
+    and position + length <= to <= curb_length
+    and is_legal(visit, from, to, wanted)
+    and (from == 0 or not is_legal_at(visit, from - 1, wanted))
+    and (to == curb_length or not is_legal_at(visit, to, wanted))
+    and wanted <= stay.departure <= horizon
+    and is_legal(visit, position, position + length, stay.departure)
+    and is_forced(visit, position, position + length, stay, horizon)
+}
+
+// The stretch takes no longer a move from `asked` than `other` does.
+pub spec fn is_as_near(offer: Stretch?, asked: Int, other: Int) -> Bool {
+  offer is some(stretch) and (stretch.position - asked).abs() <= (other - asked).abs()
+}
+
 // A limit that isn't positive is refused before any stay is worked out.
 pub spec fn is_sound(sign: Sign) -> Bool {
   if sign.rule is :limit(minutes) { minutes > 0 }
@@ -147,5 +174,33 @@ pub proof fn same_between_edges(visit: Visit, start: Int, end: Int, departure: T
       sign => sign.from <= point < sign.to,
       sign => sign.from <= start < sign.to,
     )
+  }
+}
+
+// A stay that's legal and forced is the longest: exactly the departures up to it are legal.
+pub proof fn is_latest(
+  visit: Visit,
+  from: Int,
+  to: Int,
+  stay: Stay,
+  horizon: Time,
+  departure: Time,
+) {
+  require is_legal(visit, from, to, stay.departure), is_forced(visit, from, to, stay, horizon)
+  require departure <= horizon
+  claim is_legal(visit, from, to, departure) == (departure <= stay.departure)
+
+  if departure <= stay.departure {
+    prove every point in from..to { is_legal_at(visit, point, departure) } by {
+      leaving_early_is_legal(visit, point, departure, stay.departure)
+    }
+  } else if stay.sign is some(index) {
+    prove every point in from..to {
+      if breaks(visit, visit.signs[index], point, stay.departure + 1) {
+        not is_legal_at(visit, point, departure)
+      }
+    } by {
+      leaving_early_is_legal(visit, point, stay.departure + 1, departure)
+    }
   }
 }

@@ -3,6 +3,7 @@
 must only panic explicitly
 
 import ./clock { Time }
+import ./law
 import ./visit { Stay, Visit }
 
 pub data Stretch {
@@ -21,19 +22,45 @@ pub data Spot { position: Int, length: Int, curb_length: Int }
 
 // Returns the nearest stretch in which the vehicle fits and may stay until at least `wanted`.
 pub fn nearest_stretch(visit: Visit, spot: Spot, wanted: Time, horizon: Time) -> Stretch? {
+  proved require visit.arrival <= wanted <= horizon,
+    every sign in visit.signs { law.is_sound(sign) }
+  claim if result is some(found) {
+    law.is_offer(visit, found, spot.length, spot.curb_length, wanted, horizon)
+  }
+
+  claim every other in 0..=spot.curb_length - spot.length {
+    if law.is_legal(visit, other, other + spot.length, wanted) {
+      law.is_as_near(result, spot.position, other)
+    }
+  }
+
   var best: Stretch? = none, from = 0
   while from < spot.curb_length {
+    invariant 0 <= from <= spot.curb_length
+    invariant from == 0 or from == spot.curb_length or not law.is_legal_at(visit, from - 1, wanted)
+    invariant if best is some(found) {
+      law.is_offer(visit, found, spot.length, spot.curb_length, wanted, horizon)
+    }
+
+    invariant every other in 0..=spot.curb_length - spot.length {
+      if other < from and law.is_legal(visit, other, other + spot.length, wanted) {
+        law.is_as_near(best, spot.position, other)
+      }
+    }
+
     if best is some(found) and from - spot.position > spot.distance_to(found.position) { break }
 
     to = first_blocked(visit, from, spot.curb_length, wanted)
     if to - from >= spot.length {
       position = spot.position.clamp(from, to - spot.length)
       stay = visit.stay(position, position + spot.length, horizon)
+      proof law.is_latest(visit, position, position + spot.length, stay, horizon, wanted)
       stretch = Stretch { from, to, position, stay }
       if best is not some(found) or spot.prefers(stretch, found) { best = stretch }
     }
 
     from = visit.next_edge(to, spot.curb_length)
+    proof law.same_between_edges(visit, to, from, wanted)
   }
 
   best
@@ -41,17 +68,36 @@ pub fn nearest_stretch(visit: Visit, spot: Spot, wanted: Time, horizon: Time) ->
 
 // Returns the first point from `from` on that has to be left before `wanted`, or else `end`.
 fn first_blocked(visit: Visit, from: Int, end: Int, wanted: Time) -> Int {
+  proved require visit.arrival <= wanted, every sign in visit.signs { law.is_sound(sign) }
+  proved require from <= end
+  claim from <= result <= end and law.is_legal(visit, from, result, wanted)
+  claim result == end or not law.is_legal_at(visit, result, wanted)
+
   var point = from
-  while point < end and visit.stay(point, point + 1, wanted).departure == wanted {
-    point = visit.next_edge(point, end)
+  while point < end {
+    invariant from <= point <= end and law.is_legal(visit, from, point, wanted)
+
+    stay = visit.stay(point, point + 1, wanted)
+    proof law.is_latest(visit, point, point + 1, stay, wanted, wanted)
+    if stay.departure < wanted { break }
+
+    edge = visit.next_edge(point, end)
+    proof law.same_between_edges(visit, point, edge, wanted)
+    point = edge
   }
 
   point
 }
 
-fn Spot.distance_to(self, position: Int) -> Int { (position - @position).abs() }
+fn Spot.distance_to(self, position: Int) -> Int {
+  require position >= 0
+
+  (position - @position).abs()
+}
 
 fn Spot.prefers(self, a: Stretch, b: Stretch) -> Bool {
+  require a.position >= 0, b.position >= 0
+
   if @distance_to(a.position) == @distance_to(b.position) {
     return a.stay.departure > b.stay.departure
   }

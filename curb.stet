@@ -2,8 +2,9 @@
 
 must only panic explicitly
 
-import ./rules/clock { Time, TimeZone }
+import ./rules/clock { Time, TimeZone, max_time }
 import ./rules/flaw { Flaw, find_flaw }
+import ./rules/law
 import ./rules/sign { Sign }
 import ./rules/stretch { Spot, Stretch, nearest_stretch }
 import ./rules/visit { Stay, Visit }
@@ -44,6 +45,8 @@ pub type Problem =
 // Returns the first thing that's wrong with a curb. `check` refuses such a curb too, but this finds
 // it as it's loaded.
 export fn Curb.problem(self) -> Problem? {
+  claim (result is none) == (@length > 0 and every sign in @signs { find_flaw(sign) is none })
+
   if @length <= 0 { return :bad_curb }
   for index, sign in @signs {
     if find_flaw(sign) is some(flaw) { return :bad_sign(BadSign { index, flaw }) }
@@ -55,6 +58,11 @@ export fn Curb.problem(self) -> Problem? {
 // Says how long a vehicle may stay, and where it could stay longer. It keeps nothing, and the
 // answer has nothing to free.
 export fn Curb.check(self, zone: TimeZone, query: Query) -> Answer fails Problem {
+  claim never panics
+  claim terminates
+  claim succeeds == is_sensible(self, query)
+  claim if succeeds { is_right(result, self, zone, query) }
+
   if @problem() is some(problem) { fail problem }
   if query.length <= 0 or not 0 <= query.position <= @length - query.length { fail :bad_vehicle }
   arrival = Time.of(query.arrival) else fail :bad_times
@@ -67,4 +75,34 @@ export fn Curb.check(self, zone: TimeZone, query: Query) -> Answer fails Problem
 
   spot = Spot { position: query.position, length: query.length, curb_length: @length }
   Answer { stay, longer: nearest_stretch(visit, spot, stay.departure + 1, horizon) }
+}
+
+pub spec fn is_sensible(curb: Curb, query: Query) -> Bool {
+  (every sign in curb.signs { find_flaw(sign) is none })
+    and 0 <= query.position < query.position + query.length <= curb.length
+    and 0 <= query.arrival < query.horizon <= max_time
+}
+
+pub spec fn is_right(answer: Answer, curb: Curb, zone: TimeZone, query: Query) -> Bool {
+  if not is_sensible(curb, query) { return false }
+
+  Query { position, length, permits, arrival, horizon } = query
+  visit = Visit { signs: curb.signs, zone, permits, arrival }
+  departure = answer.stay.departure
+  is_the_latest = arrival <= departure <= horizon
+    and law.is_legal(visit, position, position + length, departure)
+    and law.is_forced(visit, position, position + length, answer.stay, horizon)
+  if departure >= horizon { return is_the_latest and answer.longer is none }
+
+  allows_longer = if answer.longer is some(stretch) {
+    law.is_offer(visit, stretch, length, curb.length, departure + 1, horizon)
+  }
+
+  is_the_nearest = every other in 0..=curb.length - length {
+    if law.is_legal(visit, other, other + length, departure + 1) {
+      law.is_as_near(answer.longer, position, other)
+    }
+  }
+
+  is_the_latest and allows_longer and is_the_nearest
 }

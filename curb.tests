@@ -1,4 +1,3 @@
-import ./rules/clock { max_time }
 import ./rules/helpers { at, utc }
 
 const noon = at("2027-01-06 12:00")

@@ -35,7 +35,7 @@ pub spec fn counted(
   arrival: Time,
   departure: Time,
 ) -> Int {
-  claim result >= 0
+  claim 0 <= result <= max(0, departure - arrival)
 
   if departure <= arrival { return 0 }
   counted(sign, neighbors, zone, arrival, departure - 1)

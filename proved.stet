@@ -1,0 +1,88 @@
+// Harms that never come to a driver. The claims here are about the exported call and the signs as
+// they were given, so they'd catch a mistake in rules/law.stet, which only their proofs use.
+
+import ./curb { Curb, Query }
+import ./rules/clock { Time, TimeZone }
+import ./rules/law
+import ./rules/sign { Sign }
+import ./rules/visit { Visit }
+
+// Showing more permits never shortens a stay.
+pub proof fn a_permit_never_hurts(curb: Curb, zone: TimeZone, query: Query, more: [Int]) {
+  require every permit in query.permits { more.has(permit) }
+  claim if curb.check(zone, query) returns without {
+    curb.check(zone, Query { ..query, permits: more }).stay.departure >= without.stay.departure
+  }
+
+  if curb.check(zone, query) returns without {
+    other = Query { ..query, permits: more }
+    departure = without.stay.departure
+    prove every point in query.position..query.position + query.length {
+      law.is_legal_at(visit_of(curb, zone, other), point, departure)
+    } by {
+      prove law.is_legal_at(visit_of(curb, zone, query), point, departure)
+    }
+
+    law.is_latest(
+      visit_of(curb, zone, other),
+      query.position,
+      query.position + query.length,
+      curb.check(zone, other).stay,
+      query.horizon,
+      departure,
+    )
+  }
+}
+
+// Whatever other permits it has, no part of a vehicle is left for one second under a ban that names
+// none of them, unless a sign that's above the ban, and isn't one itself, is posted at that point.
+pub proof fn nobody_is_towed(
+  curb: Curb,
+  zone: TimeZone,
+  query: Query,
+  ban: Size,
+  point: Int,
+  now: Time,
+) {
+  require ban < curb.signs.size, curb.signs[ban].rule is :no_parking
+  require every permit in query.permits { not curb.signs[ban].lifted_by.has(permit) }
+  require query.position <= point < query.position + query.length, query.arrival <= now
+  require is_up(curb.signs[ban], zone, point, now)
+  require every other in curb.signs {
+    other.precedence <= curb.signs[ban].precedence
+      or other.rule is :no_parking
+      or not is_up(other, zone, point, now)
+  }
+
+  claim if curb.check(zone, query) returns answer { answer.stay.departure <= now }
+
+  if curb.check(zone, query) returns answer and now < answer.stay.departure {
+    visit = visit_of(curb, zone, query)
+    prove law.is_in_force(curb.signs[ban], law.signs_at(curb.signs, point), zone, now)
+    prove law.breaks(visit, curb.signs[ban], point, now + 1)
+    law.leaving_early_is_legal(visit, point, now + 1, answer.stay.departure)
+    prove not law.is_legal_at(visit, point, answer.stay.departure)
+  }
+}
+
+// The sign that sends a driver away is posted at that time, and names none of their permits. If
+// it's a limit, they've had at least that long.
+pub proof fn nobody_is_hurried(curb: Curb, zone: TimeZone, query: Query) {
+  claim if curb.check(zone, query) returns answer and answer.stay.sign is some(index) {
+    sign = curb.signs[index]
+    departure = answer.stay.departure
+    sign.schedule.is_posted(departure, zone.offset_at(departure))
+      and (every permit in query.permits { not sign.lifted_by.has(permit) })
+      and (if sign.rule is :limit(minutes) { departure - query.arrival >= minutes * 60 })
+  }
+}
+
+spec fn is_up(sign: Sign, zone: TimeZone, point: Int, now: Time) -> Bool {
+  sign.from <= point < sign.to and sign.schedule.is_posted(now, zone.offset_at(now))
+}
+
+spec fn visit_of(curb: Curb, zone: TimeZone, query: Query) -> Visit {
+  require Time.of(query.arrival) is not none
+
+  Visit { signs: curb.signs, zone, permits: query.permits, arrival: query.arrival }
+}

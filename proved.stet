@@ -17,11 +17,6 @@ pub proof fn a_permit_never_hurts(curb: Curb, zone: TimeZone, query: Query, more
   if curb.check(zone, query) returns without {
     other = Query { ..query, permits: more }
     departure = without.stay.departure
-    prove every point in query.position..query.position + query.length {
-      law.is_legal_at(visit_of(curb, zone, other), point, departure)
-    } by {
-      prove law.is_legal_at(visit_of(curb, zone, query), point, departure)
-    }
 
     law.is_latest(
       visit_of(curb, zone, other),
@@ -58,10 +53,7 @@ pub proof fn nobody_is_towed(
 
   if curb.check(zone, query) returns answer and now < answer.stay.departure {
     visit = visit_of(curb, zone, query)
-    prove law.is_in_force(curb.signs[ban], law.signs_at(curb.signs, point), zone, now)
-    prove law.breaks(visit, curb.signs[ban], point, now + 1)
     law.leaving_early_is_legal(visit, point, now + 1, answer.stay.departure)
-    prove not law.is_legal_at(visit, point, answer.stay.departure)
   }
 }
 

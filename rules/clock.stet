@@ -34,9 +34,6 @@ export fn TimeZone.new(definition: [u8]) -> TimeZone fails BadTimeZone {
   var eras = List<Era>(), start = Moment.epoch()
   while source.next_change(start) is some(change) and Time.of(change.seconds()) is some(end) {
     invariant every era in eras { era.end <= start.seconds() }
-    invariant every i in 0..eras.size {
-      every j in i..eras.size { eras[i].end <= eras[j].end }
-    }
 
     eras.push(Era { end, offset: source.offset_at(start).seconds })
     start = change

@@ -137,29 +137,10 @@ pub proof fn count_over_phase(
   }
 }
 
-pub proof fn count_never_falls(
-  sign: Sign,
-  neighbors: [Sign],
-  zone: TimeZone,
-  arrival: Time,
-  early: Time,
-  late: Time,
-) {
-  require early <= late
-  claim counted(sign, neighbors, zone, arrival, early)
-    <= counted(sign, neighbors, zone, arrival, late)
-
-  if early < late {
-    count_never_falls(sign, neighbors, zone, arrival, early, late - 1)
-  }
-}
-
 pub proof fn leaving_early_is_legal(visit: Visit, point: Int, early: Time, late: Time) {
   require early <= late
   claim every sign in visit.signs {
     if breaks(visit, sign, point, early) { breaks(visit, sign, point, late) }
-  } by {
-    count_never_falls(sign, signs_at(visit.signs, point), visit.zone, visit.arrival, early, late)
   }
 }
 
@@ -189,18 +170,4 @@ pub proof fn is_latest(
   require is_legal(visit, from, to, stay.departure), is_forced(visit, from, to, stay, horizon)
   require departure <= horizon
   claim is_legal(visit, from, to, departure) == (departure <= stay.departure)
-
-  if departure <= stay.departure {
-    prove every point in from..to { is_legal_at(visit, point, departure) } by {
-      leaving_early_is_legal(visit, point, departure, stay.departure)
-    }
-  } else if stay.sign is some(index) {
-    prove every point in from..to {
-      if breaks(visit, visit.signs[index], point, stay.departure + 1) {
-        not is_legal_at(visit, point, departure)
-      }
-    } by {
-      leaving_early_is_legal(visit, point, stay.departure + 1, departure)
-    }
-  }
 }

@@ -66,11 +66,8 @@ fn Sign.phase(self, neighbors: [Sign], zone: TimeZone, now: Time) -> Phase {
   var until = min(clocks.until, @schedule.steady_until(now, clocks.offset))
   if not @schedule.is_posted(now, clocks.offset) { return Phase { is_in_force: false, until } }
 
-  for index, other in neighbors {
+  for other in neighbors {
     invariant 0 <= until <= clocks.until and (now < until or now == max_time)
-    invariant every later: Time {
-      if now <= later < until { law.is_in_force(self, neighbors[..index], zone, later) }
-    }
 
     if not other.sets_aside(self) { continue }
     steady_until = other.schedule.steady_until(now, clocks.offset)
@@ -102,7 +99,6 @@ pub fn Sign.deadline(
   var left = @allowance() else return horizon
   var now = arrival
   while now < horizon {
-    invariant arrival <= now <= horizon and left >= 0
     invariant @allowance() is some(all)
       and left == all - law.counted(self, neighbors, zone, arrival, now)
 

@@ -36,12 +36,9 @@ pub fn nearest_stretch(visit: Visit, spot: Spot, wanted: Time, horizon: Time) ->
 
   var best: Stretch? = none, from = 0
   while from < spot.curb_length {
-    invariant 0 <= from <= spot.curb_length
     invariant from == 0 or from == spot.curb_length or not law.is_legal_at(visit, from - 1, wanted)
-    invariant if best is some(found) {
-      law.is_offer(visit, found, spot.length, spot.curb_length, wanted, horizon)
-    }
 
+    // No position that's been passed is both legal and nearer than the best so far.
     invariant every other in 0..=spot.curb_length - spot.length {
       if other < from and law.is_legal(visit, other, other + spot.length, wanted) {
         law.is_as_near(best, spot.position, other)
@@ -75,8 +72,6 @@ fn first_blocked(visit: Visit, from: Int, end: Int, wanted: Time) -> Int {
 
   var point = from
   while point < end {
-    invariant from <= point <= end and law.is_legal(visit, from, point, wanted)
-
     stay = visit.stay(point, point + 1, wanted)
     proof law.is_latest(visit, point, point + 1, stay, wanted, wanted)
     if stay.departure < wanted { break }

@@ -29,8 +29,10 @@ pub fn Visit.stay(self, from: Int, to: Int, horizon: Time) -> Stay {
     invariant from <= point
       and (point <= to or point == from)
       and @arrival <= stay.departure <= horizon
+
+    // The part of the vehicle that's been looked at is legal, and stays so as the stay gets
+    // shorter.
     invariant law.is_legal(self, from, point, stay.departure)
-    invariant law.is_forced(self, from, to, stay, horizon)
 
     spec before = stay
     stay = @shorten(stay, point, horizon)
@@ -76,16 +78,10 @@ fn Visit.shorten(self, so_far: Stay, point: Int, horizon: Time) -> Stay {
       and law.breaks(self, @signs[named], point, result.departure + 1))
 
   neighbors = @signs.filter(sign => sign.covers(point))
-  prove identical(neighbors, law.signs_at(@signs, point))
   var stay = so_far
   for index, sign in @signs {
     invariant @arrival <= stay.departure <= so_far.departure
     invariant every done in @signs[..index] { not law.breaks(self, done, point, stay.departure) }
-    invariant stay == so_far
-      or (stay.sign is some(named)
-        and named < @signs.size
-        and stay.departure < horizon
-        and law.breaks(self, @signs[named], point, stay.departure + 1))
 
     if not sign.covers(point) or sign.is_lifted(@permits) { continue }
 

@@ -1,3 +1,91 @@
 # Can I Park Here
 
-A library for C that says whether a vehicle may stay at a curb, and until when. See SPEC.md.
+A library for C that combines a curb's signs, permits and temporary closures. For a vehicle's position,
+length, permits and arrival, it gives the latest departure, the sign that forces it, and the nearest
+stretch that allows longer.
+
+## Build it, and try it
+
+```sh
+stet release curb.stet --lib c -o out
+cc -O2 -iquote out hosts/c/parkhere.c out/curb_rt.c out/libcurb.a -pthread -o out/parkhere
+out/parkhere 1000 450 '2027-01-06 09:00'
+```
+```text
+Here: no parking (loading zone)
+Longer from 12.00 to 80.00 m. At 12.00 m: until Wed 2027-01-06 11:00 (two-hour limit)
+```
+
+That [small caller](hosts/c/parkhere.c) has a block with a loading zone, a two-hour limit, street
+sweeping, a moving-day closure and a holiday. Add `resident`, `commercial` or `mover` to show a permit.
+
+## Call it
+
+Compile this in the same way. out/curb.h describes every field.
+
+```c
+#include <stdio.h>
+#include <string.h>
+#include "curb.h"
+
+int main(void) {
+  // Make the zone once. The contents of a zoneinfo file work too.
+  const char *tz = "PST8PDT,M3.2.0,M11.1.0";
+  curb_TimeZoneOrBadTimeZone zone = curb_TimeZone_new((curb_Bytes){(const uint8_t *)tz, strlen(tz)});
+  if (zone.kind != curb_TimeZoneOrBadTimeZone_ok) return 1;
+
+  curb_Hours daytime = {.days = curb_weekdays, .start = 8 * 60, .end = 18 * 60};
+  curb_Sign two_hours = {.rule = {.kind = curb_Rule_limit, .limit = 120}, .from = 0, .to = 6000,
+                         .schedule = {.hours = {&daytime, 1}}};
+  curb_Curb curb = {.length = 8000, .signs = {&two_hours, 1}};
+
+  int64_t now = 1799254800;  // A Wednesday, at 9:00.
+  curb_Query car = {.position = 1000, .length = 450, .arrival = now, .horizon = now + 30 * 86400};
+  curb_AnswerOrProblem answer = curb_Curb_check(&curb, &zone.ok, &car);
+  curb_drop_TimeZone(&zone.ok);
+  if (answer.kind != curb_AnswerOrProblem_ok) return 1;  // answer.failed says what was wrong.
+
+  printf("%ld minutes\n", (long)(answer.ok.stay.departure - now) / 60);  // 120 minutes
+}
+```
+
+- Positions are centimeters, and times are Unix seconds. A range includes its start and not its end.
+- If `stay.departure` is the arrival, the vehicle may not park. `stay.sign` is an index into your signs.
+  If there's none, nothing ends the stay before your `horizon`.
+- A sign is `no_parking`, a `limit` or `free`. Where and while it's posted, it sets aside the *stricter*
+  signs of lower precedence. All other signs apply together. [NOTES.md](NOTES.md) says why.
+- The signs stay in your memory, so to add a closure, add it to your array. `curb_Curb_problem` finds a
+  bad sign as you load it. Any number of threads may share a curb and a zone.
+- Bad numbers come back as a `curb_Problem`. A `kind` that doesn't exist, or running out of memory,
+  aborts the process unless you make the call inside `curb_TRY`.
+
+Give it one block at a time, since the work grows with the square of the number of signs, or faster if
+they all overlap. Searching a whole curb whose signs lay four deep took 13 µs for 20 signs, 7 ms for
+1,000 and 0.7 s for 10,000. A ban that's set aside every day is followed day by day, which takes 0.25 µs
+for each day to the horizon, or 0.7 s for `curb_max_time`, at each part of the curb that's looked at.
+
+## What's proved
+
+These hold for every call of `curb_Curb_check` that gives an answer. [rules/law.stet](rules/law.stet)
+says what's legal, and [proved.stet](proved.stet) has the harms that are ruled out.
+
+- The vehicle's whole length is legal for every second up to the departure. One second more would break
+  the sign that's named, and if none is named, the departure is the horizon.
+- A permit lifts only the signs that name it, and showing more permits never shortens a stay.
+- A time limit counts exactly the seconds during which it's posted and not set aside.
+- The stretch fits the vehicle and allows longer, and the stay that's given for it is right too. No
+  position that allows longer is nearer, and if there's any such position, a stretch is given.
+
+Given real `kind`s and enough memory, the call also ends and doesn't panic.
+It refuses only a flawed sign, a vehicle that isn't on the curb,
+or times that are out of range or out of order.
+
+## What's only tested
+
+- Which times a sign's dates, days, weeks, months and hours mean, and reading the time zone. The proofs
+  take those as given.
+- Which signs count as flawed, and how ties between signs or stretches are broken.
+- The calls from C, by test/hosts.sh.
+
+tests/model.tests compares whole answers with a model that walks every minute and centimeter of 2,400
+random curbs, around changes of the clocks and ends of months.

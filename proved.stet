@@ -2,6 +2,7 @@
 // they were given, so they'd catch a mistake in rules/law.stet, which only their proofs use.
 
 import ./curb { Curb, Query }
+import ./rules/calendar
 import ./rules/clock { Time, TimeZone }
 import ./rules/law
 import ./rules/sign { Sign }
@@ -63,14 +64,14 @@ pub proof fn nobody_is_hurried(curb: Curb, zone: TimeZone, query: Query) {
   claim if curb.check(zone, query) returns answer and answer.stay.sign is some(index) {
     sign = curb.signs[index]
     departure = answer.stay.departure
-    sign.schedule.is_posted(departure, zone.offset_at(departure))
+    calendar.is_posted(sign.schedule, departure, zone.offset_at(departure))
       and (every permit in query.permits { not sign.lifted_by.has(permit) })
       and (if sign.rule is :limit(minutes) { departure - query.arrival >= minutes * 60 })
   }
 }
 
 spec fn is_up(sign: Sign, zone: TimeZone, point: Int, now: Time) -> Bool {
-  sign.from <= point < sign.to and sign.schedule.is_posted(now, zone.offset_at(now))
+  sign.from <= point < sign.to and calendar.is_posted(sign.schedule, now, zone.offset_at(now))
 }
 
 spec fn visit_of(curb: Curb, zone: TimeZone, query: Query) -> Visit {

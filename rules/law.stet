@@ -1,13 +1,14 @@
 // Says what's legal, one second and one point of the curb at a time. This is what the claims mean,
-// and none of it is built. It shares only `Schedule.is_posted` with the code.
+// and none of it is built. It calls none of the code, so a slip there can't change it too.
 
+import ./calendar
 import ./clock { Time, TimeZone }
 import ./sign { Sign }
 import ./stretch { Stretch }
 import ./visit { Stay, Visit }
 
 pub spec fn is_posted(sign: Sign, zone: TimeZone, now: Time) -> Bool {
-  sign.schedule.is_posted(now, zone.offset_at(now))
+  calendar.is_posted(sign.schedule, now, zone.offset_at(now))
 }
 
 pub spec fn allows_longer(a: Sign, b: Sign) -> Bool {
@@ -108,9 +109,10 @@ pub spec fn is_as_near(offer: Stretch?, asked: Int, other: Int) -> Bool {
   offer is some(stretch) and (stretch.position - asked).abs() <= (other - asked).abs()
 }
 
-// A limit that isn't positive is refused before any stay is worked out.
+// Any other sign is refused before a stay is worked out.
 pub spec fn is_sound(sign: Sign) -> Bool {
-  if sign.rule is :limit(minutes) { minutes > 0 }
+  (if sign.rule is :limit(minutes) { minutes > 0 })
+    and every hours in sign.schedule.hours { calendar.are_in_range(hours) }
 }
 
 // ---- Lemmas ----

@@ -4,6 +4,7 @@ must only panic explicitly
 
 import time
 import zone { OffsetSeconds }
+import ./calendar
 import ./clock { Time, max_time }
 
 // The bits of `Hours.days`.
@@ -53,6 +54,10 @@ pub data Schedule {
 
 // `offset` is how far the city's clocks are ahead of UTC at that time.
 pub fn Schedule.is_posted(self, now: Time, offset: OffsetSeconds) -> Bool {
+  claim if every hours in @hours { calendar.are_in_range(hours) } {
+    result == calendar.is_posted(self, now, offset)
+  }
+
   if @starts is some(starts) and now < starts { return false }
   if @ends is some(ends) and now >= ends { return false }
   @hours.is_empty() or @hours.any(hours => hours.include(now + offset))
@@ -79,6 +84,8 @@ pub fn Schedule.steady_until(self, now: Time, offset: OffsetSeconds) -> Int {
 type LocalTime = Int where -10 * seconds_per_day <= it <= max_time + 10 * seconds_per_day
 
 fn Hours.include(self, local: LocalTime) -> Bool {
+  claim if calendar.are_in_range(self) { result == calendar.are_on(self, local) }
+
   day = local.floor_div(seconds_per_day)
   second = local.floor_mod(seconds_per_day)
   has_started = second >= Int(@start) * 60
@@ -102,13 +109,35 @@ fn Hours.steady_until(self, local: LocalTime) -> Int {
 }
 
 fn Hours.start_on(self, day: time.DayNumber) -> Bool {
+  proved require day <= 2_932_896 - 7
+  claim result == calendar.is_chosen(self, day)
+
+  proof time.date_round_trip_from_day(day)
+  proof calendar.a_week_later(day)
   weekday = (day + 3).floor_mod(7)  // Day 0 was a Thursday.
+  prove time.weekday_of(time.date_of_epoch_day(day)) == weekday + 1
+  prove ((@days & (monday << weekday)) != 0) == calendar.has_bit(@days, weekday + 1) by {
+    cases weekday
+  }
+
   if (@days & (monday << weekday)) == 0 { return false }
 
   date = time.Date.from_day_number(day)
   var weeks = first_week << ((date.day - 1) / 7)
   if date.day + 7 > time.days_in_month(date.year, date.month) { weeks |= last_week }
   month = u16(1) << (date.month - 1)
+  prove ((@only_months & month) != 0) == calendar.has_bit(@only_months, date.month) by {
+    cases date.month
+  }
+
+  spec week = (date.day - 1) / 7 + 1
+  prove ((@only_weeks & weeks) != 0)
+      == (calendar.has_bit(@only_weeks, week)
+        or (calendar.has_bit(@only_weeks, 6)
+          and date.day + 7 > time.month_length(date.year, date.month))) by {
+    cases week
+  }
+
   (@only_weeks == 0 or (@only_weeks & weeks) != 0)
     and (@only_months == 0 or (@only_months & month) != 0)
 }

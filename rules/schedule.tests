@@ -40,6 +40,16 @@ test "sweeping in some weeks of the month" {
   expect days_on(Hours { ..tuesdays, only_weeks: last_week }, "2022-02") == [22]
 }
 
+test "the last week is the last seven days of a month of any length" {
+  hours = Hours { days: every_day, start: 0, end: 1440, only_weeks: last_week }
+  for index, first in [25, 22, 25, 24, 25, 24, 25, 25, 24, 25, 24, 25] {
+    expect days_on(hours, "2027-{(index + 1).zero_pad(2)}") == List.filled_by(7, i => first + i)
+  }
+
+  expect days_on(Hours { ..hours, days: saturday }, "2027-04") == [24]
+  expect days_on(hours, "2100-02").first() == 22 and days_on(hours, "2400-02").first() == 23
+}
+
 test "sweeping in some months" {
   hours = Hours { days: friday, start: 0, end: 1440, only_months: 1 << 11 }
   expect days_on(hours, "2027-11") == []

@@ -31,4 +31,5 @@
   those the first in the list.
 - Of two stretches that are equally near, the one that allows longer is given, and then the one
   nearer the curb's start.
+- A sign whose dates miss all of its hours isn't refused. It's just never posted.
 - A sign may reach past the ends of the curb. A vehicle may not.

@@ -3,7 +3,7 @@
 must only panic explicitly
 
 import ./rules/clock { Time, TimeZone, max_time }
-import ./rules/flaw { Flaw, find_flaw }
+import ./rules/flaw { Flaw, find_flaw, is_flawless }
 import ./rules/law
 import ./rules/sign { Sign }
 import ./rules/stretch { Spot, Stretch, nearest_stretch }
@@ -45,7 +45,7 @@ pub type Problem =
 // Returns the first thing that's wrong with a curb. `check` refuses such a curb too, but this finds
 // it as it's loaded.
 export fn Curb.problem(self) -> Problem? {
-  claim (result is none) == (@length > 0 and every sign in @signs { find_flaw(sign) is none })
+  claim (result is none) == (@length > 0 and every sign in @signs { is_flawless(sign) })
 
   if @length <= 0 { return :bad_curb }
   for index, sign in @signs {
@@ -78,7 +78,7 @@ export fn Curb.check(self, zone: TimeZone, query: Query) -> Answer fails Problem
 }
 
 pub spec fn is_sensible(curb: Curb, query: Query) -> Bool {
-  (every sign in curb.signs { find_flaw(sign) is none })
+  (every sign in curb.signs { is_flawless(sign) })
     and 0 <= query.position < query.position + query.length <= curb.length
     and 0 <= query.arrival < query.horizon <= max_time
 }

@@ -5,6 +5,7 @@ import ./curb { Curb, Query }
 import ./rules/calendar
 import ./rules/clock { Time, TimeZone }
 import ./rules/law
+import ./rules/schedule { Schedule }
 import ./rules/sign { Sign }
 import ./rules/visit { Visit }
 
@@ -68,6 +69,33 @@ pub proof fn nobody_is_hurried(curb: Curb, zone: TimeZone, query: Query) {
       and (every permit in query.permits { not sign.lifted_by.has(permit) })
       and (if sign.rule is :limit(minutes) { departure - query.arrival >= minutes * 60 })
   }
+}
+
+// No part of an accepted sign is empty, which would cost a driver the ticket that it warns of. It
+// covers some of the street, its dates hold a second, and each line of its hours names a real
+// weekday, week and month, and comes on when it says.
+pub proof fn no_sign_is_blank(curb: Curb, index: Size) {
+  require curb.problem() is none, index < curb.signs.size
+
+  spec sign = curb.signs[index]
+  spec dates = Schedule { ..sign.schedule, hours: [] }
+  claim any point: Int { sign.from <= point < sign.to }
+  claim any now: Time { calendar.is_posted(dates, now, 0) }
+  claim every hours in sign.schedule.hours {
+    (any weekday in 1..=7 { calendar.has_bit(hours.days, weekday) })
+      and (hours.only_weeks == 0 or any week in 1..=6 { calendar.has_bit(hours.only_weeks, week) })
+      and (hours.only_months == 0
+        or any month in 1..=12 { calendar.has_bit(hours.only_months, month) })
+  }
+
+  claim every hours in sign.schedule.hours {
+    every day: Int {
+      if calendar.is_chosen(hours, day) { calendar.are_on(hours, day * 86_400 + hours.start * 60) }
+    }
+  }
+
+  prove sign.covers(sign.from)
+  prove calendar.is_posted(dates, dates.starts else 0, 0)
 }
 
 spec fn is_up(sign: Sign, zone: TimeZone, point: Int, now: Time) -> Bool {

@@ -28,6 +28,11 @@ test "dates" {
   expect flaw_in_dates(each(-1, 1_799_236_800_000), none) == :bad_dates
 }
 
+test "a sign that comes down at 0 is never posted, even with no start" {
+  expect flaw_in_dates(none, 1) is none
+  expect flaw_in_dates(none, each(0, -1)) == :bad_dates
+}
+
 test "days" {
   expect flaw_in_hours(Hours { ..morning, only_weeks: 63, only_months: 4095 }) is none
   expect flaw_in_hours(Hours { ..morning, days: each(0, 128) }) == :bad_days
@@ -39,4 +44,14 @@ test "hours" {
   expect flaw_in_hours(each(daily(0, 24), daily(22, 6), daily(22, 0))) is none
   expect flaw_in_hours(each(daily(8, 8), daily(-1, 8), daily(24, 8), daily(8, 25), daily(8, -1)))
     == :bad_hours
+}
+
+test "hours may reach the ends of the day, and not a minute further" {
+  expect flaw_in_hours(Hours { ..morning, start: each(0, 1439), end: each(1, 1440) }) is none
+  expect flaw_in_hours(Hours { ..morning, start: each(-1, 1440) }) == :bad_hours
+  expect flaw_in_hours(Hours { ..morning, end: each(-1, 1441) }) == :bad_hours
+}
+
+test "dates that miss all of a sign's hours aren't a flaw" {
+  expect find_flaw(Sign { ..ban, schedule: Schedule { hours: [morning], ends: 3600 } }) is none
 }

@@ -31,5 +31,7 @@
   those the first in the list.
 - Of two stretches that are equally near, the one that allows longer is given, and then the one
   nearer the curb's start.
+- If several things are wrong, a refusal blames the curb's length, then the first bad sign, then the
+  vehicle, and then the times. Of a sign's flaws, it gives the first that `curb_Flaw` lists.
 - A sign whose dates miss all of its hours isn't refused. It's just never posted.
 - A sign may reach past the ends of the curb. A vehicle may not.

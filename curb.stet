@@ -3,7 +3,7 @@
 must only panic explicitly
 
 import ./rules/clock { Time, TimeZone, max_time }
-import ./rules/flaw { Flaw, find_flaw, is_flawless }
+import ./rules/flaw { Flaw, find_flaw, is_first_flaw, is_flawless }
 import ./rules/law
 import ./rules/sign { Sign }
 import ./rules/stretch { Spot, Stretch, nearest_stretch }
@@ -45,7 +45,10 @@ pub type Problem =
 // Returns the first thing that's wrong with a curb. `check` refuses such a curb too, but this finds
 // it as it's loaded.
 export fn Curb.problem(self) -> Problem? {
-  claim (result is none) == (@length > 0 and every sign in @signs { is_flawless(sign) })
+  claim never panics
+  claim terminates
+  claim (result is none) == is_well_made(self)
+  claim if result is some(problem) { is_wrong_with(self, problem) }
 
   if @length <= 0 { return :bad_curb }
   for index, sign in @signs {
@@ -62,6 +65,7 @@ export fn Curb.check(self, zone: TimeZone, query: Query) -> Answer fails Problem
   claim terminates
   claim succeeds == is_sensible(self, query)
   claim if succeeds { is_right(result, self, zone, query) }
+  claim if fails Problem(problem) { is_the_reason(problem, self, query) }
 
   if @problem() is some(problem) { fail problem }
   if query.length <= 0 or not 0 <= query.position <= @length - query.length { fail :bad_vehicle }
@@ -77,10 +81,31 @@ export fn Curb.check(self, zone: TimeZone, query: Query) -> Answer fails Problem
   Answer { stay, longer: nearest_stretch(visit, spot, stay.departure + 1, horizon) }
 }
 
+pub spec fn is_well_made(curb: Curb) -> Bool {
+  curb.length > 0 and every sign in curb.signs { is_flawless(sign) }
+}
+
+// The curb has this problem, and none that comes before it.
+pub spec fn is_wrong_with(curb: Curb, problem: Problem) -> Bool {
+  if curb.length <= 0 { return problem is :bad_curb }
+  problem is :bad_sign(bad)
+    and bad.index < curb.signs.size
+    and is_first_flaw(curb.signs[bad.index], bad.flaw)
+    and every earlier in curb.signs[..bad.index] { is_flawless(earlier) }
+}
+
+pub spec fn is_on_curb(curb: Curb, query: Query) -> Bool {
+  0 <= query.position < query.position + query.length <= curb.length
+}
+
 pub spec fn is_sensible(curb: Curb, query: Query) -> Bool {
-  (every sign in curb.signs { is_flawless(sign) })
-    and 0 <= query.position < query.position + query.length <= curb.length
-    and 0 <= query.arrival < query.horizon <= max_time
+  is_well_made(curb) and is_on_curb(curb, query) and 0 <= query.arrival < query.horizon <= max_time
+}
+
+// A refusal blames the curb first, then the vehicle, and then the times.
+pub spec fn is_the_reason(problem: Problem, curb: Curb, query: Query) -> Bool {
+  if not is_well_made(curb) { return is_wrong_with(curb, problem) }
+  if is_on_curb(curb, query) { problem is :bad_times } else { problem is :bad_vehicle }
 }
 
 pub spec fn is_right(answer: Answer, curb: Curb, zone: TimeZone, query: Query) -> Bool {

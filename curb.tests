@@ -17,6 +17,26 @@ test "a curb with a bad sign is refused, even if that's far from the vehicle" {
   expect Curb { ..street, length: each(0, Int.min_value()) }.check(utc(), car) fails :bad_curb
 }
 
+test "the first bad sign is the one that's named, with its first flaw" {
+  twice_wrong = Sign { ..two_hours, rule: :limit(0), to: 0 }
+  var signs = List.filled(4, two_hours)
+  signs[3] = Sign { ..two_hours, rule: :limit(0) }
+  index = each(0..3)
+  signs[index] = twice_wrong
+
+  curb = Curb { ..street, signs }
+  expect curb.problem() == :bad_sign(BadSign { index, flaw: :empty_extent })
+  expect curb.check(utc(), car) fails :bad_sign(BadSign { index, flaw: :empty_extent })
+}
+
+test "a refusal blames the curb's length, then its signs, then the vehicle, and then the times" {
+  signs = [Sign { ..two_hours, rule: :limit(0) }]
+  hopeless = Query { ..car, length: 0, horizon: 0 }
+  expect Curb { length: 0, signs }.check(utc(), hopeless) fails :bad_curb
+  expect Curb { ..street, signs }.check(utc(), hopeless) fails :bad_sign(_)
+  expect street.check(utc(), hopeless) fails :bad_vehicle
+}
+
 test "a vehicle has to be on the curb" {
   expect street.check(utc(), Query { ..car, position: 4500 }).stay.departure == max_time
   expect street.check(utc(), Query {

@@ -30,16 +30,51 @@ pub spec fn TimeZone.offset_at(self, now: Time) -> zone.OffsetSeconds {
 // Reads the contents of a TZif file, such as those in a zoneinfo folder, or a POSIX TZ string such
 // as "PST8PDT,M3.2.0,M11.1.0".
 export fn TimeZone.new(definition: [u8]) -> TimeZone fails BadTimeZone {
-  source = zone.parse_tzif(definition) else fail :unreadable
-  var eras = List<Era>(), start = Moment.epoch()
-  while source.next_change(start) is some(change) and Time.of(change.seconds()) is some(end) {
-    invariant every era in eras { era.end <= start.seconds() }
-
-    eras.push(Era { end, offset: source.offset_at(start).seconds })
-    start = change
+  claim never panics
+  claim terminates
+  claim succeeds == (zone.parse_tzif(definition) is not none)
+  claim if succeeds and zone.parse_tzif(definition) is some(given) {
+    every now: Time {
+      result.offset_at(now) == given.offset_at(Moment.from_seconds(now)).seconds
+    }
   }
 
-  TimeZone { eras, last_offset: source.offset_at(start).seconds }
+  source = zone.parse_tzif(definition) else fail :unreadable
+  var eras = List<Era>(), start: Time = 0
+  while next_change(source, start) is some(end) {
+    decreases max_time - start
+    invariant every era in eras { era.end <= start }
+    invariant every now: Time {
+      if now < start {
+        eras.find_where(era => now < era.end) is some(index)
+          and eras[index].offset == offset_in(source, now)
+      }
+    }
+
+    eras.push(Era { end, offset: offset_in(source, start) })
+    start = end
+  }
+
+  TimeZone { eras, last_offset: offset_in(source, start) }
+}
+
+fn offset_in(source: zone.Zone, now: Time) -> zone.OffsetSeconds {
+  source.offset_at(Moment.from_seconds(now)).seconds
+}
+
+// Returns the first whole second after `now` by which the clocks may have been changed.
+fn next_change(source: zone.Zone, now: Time) -> Time? {
+  claim if result is some(end) { now < end }
+  claim every later: Time {
+    if now <= later < (result else max_time + 1) {
+      offset_in(source, later) == offset_in(source, now)
+    }
+  }
+
+  change = try source.next_change(Moment.from_seconds(now))
+
+  // A zone's changes are on whole seconds, but its library doesn't promise that.
+  Time.of(change.micros().ceil_div(1_000_000))
 }
 
 // The clocks are `offset` seconds ahead of UTC, at least until just before `until`.

@@ -14,6 +14,13 @@ test "a zone whose clocks never change" {
   expect TimeZone.new("IST-5:30").reading(0) == Reading { offset: 19_800, until: max_time }
 }
 
+test "a change at the first or the last time that's accepted is kept" {
+  city = TimeZone.new("AAA0BBB,J1/0,J100")
+  expect city.reading(0).offset == 3600
+  expect city.reading(max_time - 1) == Reading { offset: 0, until: max_time }
+  expect city.reading(max_time).offset == 3600
+}
+
 test "what isn't a time zone is refused" {
   expect TimeZone.new(each("", "America/Chicago", "TZif2")) fails :unreadable
 }

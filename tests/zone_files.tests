@@ -1,0 +1,84 @@
+// Gives TimeZone.new real files, whole, cut short and damaged. zones/los_angeles.tzif is
+// America/Los_Angeles from IANA's database 2025b, which is in the public domain.
+
+import tzdata
+import /curb { Curb, Query }
+import /rules/clock { TimeZone, max_time }
+import /rules/helpers { at }
+import /rules/sign { Sign }
+
+const los_angeles: [u8] = embed "zones/los_angeles.tzif"
+
+// Where the parts of that file begin. What comes before `header` is only for old readers.
+const header = 1042
+const change_count = 186
+const change_times = header + 44
+const change_types = change_times + 8 * change_count
+const offsets = change_types + change_count
+const yearly_rule = los_angeles.size - "PST8PDT,M3.2.0,M11.1.0\n".size
+
+fn file_of(name: Str) -> List<u8> { tzdata.tzif(name) else panic("no such zone") }
+
+fn with_byte(file: [u8], index: Int, byte: u8) -> List<u8> {
+  concat([file[..index], [byte], file[index + 1..]])
+}
+
+test "a file gives its listed changes, and then its yearly rule" {
+  city = TimeZone.new(los_angeles)
+
+  // The clocks went forward in January 1974, and the list ends with 2037.
+  change = at(each("1974-01-06 10:00", "2006-04-02 10:00", "2037-03-08 10:00", "2038-03-14 10:00"))
+  expect city.reading(change - 1).offset == -8 * 3600 and city.reading(change - 1).until == change
+  expect city.reading(change).offset == -7 * 3600
+}
+
+test "a file that's cut short anywhere is refused" {
+  file = each(copy los_angeles, file_of("Australia/Lord_Howe"), file_of("UTC"))
+  for size in 0..file.size { expect TimeZone.new(file[..size]) fails :unreadable }
+}
+
+test "a file whose damage shows is refused" {
+  (index, byte) = each(
+    (0, u8('X')),
+    (header, u8('X')),
+    (header + 32, u8(0x7f)),  // It has far more changes than would fit.
+    (header + 35, u8(change_count - 1)),
+    (change_times + 8 * 100, u8(0x01)),  // A change is out of order.
+    (change_types + 100, u8(200)),       // A change is to an offset that isn't listed.
+    (offsets, u8(0x7f)),                 // An offset is decades.
+    (yearly_rule + 9, u8('0')),          // The clocks change in month 0.
+  )
+  expect TimeZone.new(with_byte(los_angeles, index, byte)) fails :unreadable
+}
+
+// The format has no checksum, so some damage just makes another zone.
+test "a file with any one byte damaged is refused, or is a zone that a stay can be worked out in" {
+  file = file_of(each("Africa/Monrovia", "Asia/Pyongyang"))
+  flipped: u8 = each(0x01, 0x80, 0xff)
+  curb = Curb { length: 1, signs: [Sign { rule: :limit(60 * 24 * 365 * 100), from: 0, to: 1 }] }
+  car = Query { position: 0, length: 1, arrival: 0, horizon: max_time }
+
+  var accepted = 0
+  for index, byte in file {
+    city = TimeZone.new(with_byte(file, index, byte ^ flipped)) catch :unreadable { continue }
+    expect curb.check(city, car).stay.departure == 86_400 * 365 * 100
+    accepted += 1
+  }
+
+  expect 0 < accepted < file.size
+}
+
+test "a TZ string that's cut short in its dates, or has one that doesn't exist, is refused" {
+  expect TimeZone.new(
+    each(
+      "PST",
+      "PST8PDT,",
+      "PST8PDT,M3.2.0",
+      "PST8PDT,M3.2.0,M11.1",
+      "PST8PDT,M13.2.0,M11.1.0",
+      "PST8PDT,M3.6.0,M11.1.0",
+      "PST8PDT,M3.2.7,M11.1.0",
+      "PST8PDT,M3.2.0,M11.1.0\0",
+    )
+  ) fails :unreadable
+}

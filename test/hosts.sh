@@ -14,3 +14,6 @@ diff -u hosts/c/parkhere_expected.txt dist/parkhere.txt
 
 compile library_test
 dist/library_test
+
+compile zone_file_test
+dist/zone_file_test tests/zones/los_angeles.tzif

@@ -6,9 +6,7 @@
 #include <time.h>
 
 #include "curb.h"
-
-#define EXPECT(condition) \
-  ((condition) ? (void)0 : (printf("FAILED at line %d: %s\n", __LINE__, #condition), exit(1)))
+#include "expect.h"
 
 enum { HOUR = 3600, DAY = 24 * HOUR };
 static const int64_t nine_am = 1799254800;  // Wednesday 6 January 2027, in San Francisco.

@@ -28,6 +28,23 @@ test "a limit counts only the minutes during which it's in force" {
   expect leave_by([limit], "2027-01-08 17:30") == at("2027-01-11 09:30")
 }
 
+test "a 72-hour limit counts real hours, and only those on its days" {
+  three_days = Rule.limit(72 * 60)
+  expect leave_by([sign(three_days)], "2027-01-08 17:30") == at("2027-01-11 17:30")
+  expect leave_by([sign(three_days)], "2027-03-13 12:00", pacific()) == at("2027-03-16 12:00")
+
+  whole_weekdays = [Hours { days: weekdays, start: 0, end: 1440 }]
+  expect leave_by([sign(three_days, whole_weekdays)], "2027-01-08 17:30") == at("2027-01-13 17:30")
+
+  // That's seven working days of ten hours, and two hours of the eighth.
+  expect leave_by([sign(three_days, working_day)], "2027-01-08 07:00") == at("2027-01-19 10:00")
+}
+
+test "the longest limit lasts for thousands of years" {
+  longest = sign(:limit(2_147_483_647))
+  expect leave_by([longest], "2027-01-06 09:00") == at("2027-01-06 09:00") + 2_147_483_647 * 60
+}
+
 test "a limit that runs out just as its hours end allows the night" {
   expect leave_by([sign(:limit(120), working_day)], "2027-01-06 16:00") == at("2027-01-07 08:00")
 }

@@ -1,4 +1,4 @@
-// Compares the library with a slow model, which walks every minute of a stay at every centimeter of
+// Compares the library with a slow model, which walks a stay in small steps at every centimeter of
 // a tiny curb. The model shares only types with the library, and reads the clocks by the zone
 // library.
 
@@ -6,9 +6,9 @@ import random
 import time
 import zone
 import /curb { Answer, Curb, Query }
-import /rules/clock { TimeZone }
+import /rules/clock { TimeZone, max_time }
 import /rules/helpers { at }
-import /rules/schedule { Hours, Schedule }
+import /rules/schedule { Hours, Schedule, weekdays }
 import /rules/sign { Rule, Sign }
 import /rules/stretch { Stretch }
 import /rules/visit { Stay }
@@ -38,30 +38,54 @@ fn is_up(schedule: Schedule, clocks: zone.Zone, now: Int) -> Bool {
   })
 }
 
-fn minutes_allowed(sign: Sign) -> Int {
+fn seconds_allowed(sign: Sign) -> Int {
   match sign.rule {
     :no_parking => 0
-    :limit(minutes) => minutes
+    :limit(minutes) => Int(minutes) * 60
     :free => Int.max_value()
   }
 }
 
-// Returns the first minute that's illegal at a point, once for each sign that it breaks.
-fn offenses_at(signs: [Sign], clocks: zone.Zone, query: Query, point: Int) -> List<Stay> {
+// A part of a stay, and which signs are posted during it.
+data Step { start: Int, seconds: Int, is_posted: List<Bool> }
+
+// Cuts a stay at each multiple of `grain` seconds, and where a sign goes up or comes down. The
+// signs' hours and the changes of the clocks have to fall on those multiples.
+fn steps_of(signs: [Sign], clocks: zone.Zone, query: Query, grain: Int) -> List<Step> {
+  var cuts: List<Int> = [query.arrival, query.horizon]
+  for now in query.arrival.round_up(grain)..query.horizon by grain { cuts.push(now) }
+  cuts.extend(signs.filter_map(sign => sign.schedule.starts))
+  cuts.extend(signs.filter_map(sign => sign.schedule.ends))
+  cuts.retain(now => query.arrival <= now <= query.horizon)
+  cuts.sort()
+  cuts.dedup()
+
+  List.filled_by(cuts.size - 1, i => Step {
+    start: cuts[i],
+    seconds: cuts[i + 1] - cuts[i],
+    is_posted: signs.map(sign => is_up(sign.schedule, clocks, cuts[i])),
+  })
+}
+
+// Returns the first illegal second at a point for each sign that's broken in the first bad step.
+fn offenses_at(signs: [Sign], steps: [Step], permits: [Int], point: Int) -> List<Stay> {
   var counted = List.filled(signs.size, 0), offenses = List<Stay>()
-  for now in query.arrival..query.horizon by 60 {
-    up = signs.map(sign => sign.from <= point < sign.to and is_up(sign.schedule, clocks, now))
+  for step in steps {
+    up = List.filled_by(signs.size, i => signs[i].from <= point < signs[i].to and step.is_posted[i])
     for i, sign in signs {
-      if not up[i] or query.permits.any(permit => sign.lifted_by.has(permit)) { continue }
+      if not up[i] or permits.any(permit => sign.lifted_by.has(permit)) { continue }
 
       var is_in_force = true
       for j, other in signs {
         is_above = up[j] and other.precedence > sign.precedence
-        if is_above and minutes_allowed(other) > minutes_allowed(sign) { is_in_force = false }
+        if is_above and seconds_allowed(other) > seconds_allowed(sign) { is_in_force = false }
       }
 
-      if is_in_force { counted[i] += 1 }
-      if counted[i] > minutes_allowed(sign) { offenses.push(Stay { departure: now, sign: i }) }
+      if is_in_force { counted[i] += step.seconds }
+      excess = counted[i] - seconds_allowed(sign)
+      if excess > 0 {
+        offenses.push(Stay { departure: step.start + step.seconds - excess, sign: i })
+      }
     }
 
     if not offenses.is_empty() { break }
@@ -79,8 +103,10 @@ fn first_of(offenses: [List<Stay>], signs: [Sign], horizon: Int) -> Stay {
   first else Stay { departure: horizon, sign: none }
 }
 
-fn model(curb: Curb, clocks: zone.Zone, query: Query) -> Answer {
-  offenses = List.filled_by(curb.length, point => offenses_at(curb.signs, clocks, query, point))
+fn model(curb: Curb, clocks: zone.Zone, query: Query, grain: Int) -> Answer {
+  steps = steps_of(curb.signs, clocks, query, grain)
+  offenses =
+    List.filled_by(curb.length, point => offenses_at(curb.signs, steps, query.permits, point))
   stay =
     first_of(offenses[query.position..query.position + query.length], curb.signs, query.horizon)
   is_better =
@@ -181,11 +207,100 @@ test "the library agrees with the model" {
     }
 
     answer = curb.check(city, query)
-    expect answer == model(curb, clocks, query)
+    expect answer == model(curb, clocks, query, 60)
     with_stretch += Int(answer.longer is not none)
     with_time += Int(arrival < answer.stay.departure < query.horizon)
   }
 
   // The streets have to be busy enough to test something.
   expect with_stretch >= 60 and with_time >= 60
+}
+
+// ---- Stays of weeks ----
+
+const day = 86_400
+
+// These are on the half hour, so the model can step by that much. Most stop for the weekend.
+fn some_long_hours(edit rng: random.Rng) -> Hours {
+  start = 30 * rng.below(48)
+  Hours {
+    ..some_hours(edit rng),
+    days: if rng.below(4) > 0 { weekdays } else { u8(1 + rng.below(127)) },
+    start: i32(start),
+    end: i32((start + 30 * rng.below(30)) % 1440 + 30),
+  }
+}
+
+// Bans are rare or temporary, so that a long limit has time to run out.
+fn some_long_sign(edit rng: random.Rng, hours: [Hours], permits: [Int], today: Int) -> Sign {
+  rule: Rule = match rng.below(8) {
+    0 => :no_parking
+    1 => :free
+    2 | 3 => :limit(72 * 60)
+    4 | 5 => :limit(i32(1 + rng.below(1440)))
+    else => :limit(i32(1 + rng.below(5 * 1440)))
+  }
+
+  starts = today + rng.below(14 * day)
+  ends = starts + 1 + rng.below(7 * day)
+  Sign {
+    ..some_sign(edit rng, hours, permits, today),
+    rule,
+    schedule: Schedule {
+      hours: hours[..rng.below(3)],
+      starts: if rng.below(if rule is :limit(_) { 4 } else { 1 }) == 0 { starts } else { none },
+      ends: if rng.below(4) == 0 { ends } else { none },
+    },
+    lifted_by: if rule is :free { permits[..0] } else { permits[rng.below(4)..] },
+  }
+}
+
+fn some_query(edit rng: random.Rng, permits: [Int], arrival: Int, horizon: Int) -> Query {
+  length = 1 + rng.below(3)
+  Query {
+    position: rng.below(10 - length),
+    length,
+    permits: permits[..rng.below(3)],
+    arrival,
+    horizon,
+  }
+}
+
+fn is_weekend_between(clocks: zone.Zone, arrival: Int, departure: Int) -> Bool {
+  first = clocks.to_local(Moment.from_seconds(arrival)).date
+  last = clocks.to_local(Moment.from_seconds(departure)).date
+  first.weekday() <= 5 and first.monday() != last.monday()
+}
+
+test "the library agrees with the model on stays of weeks, from any second" {
+  set_time_limit(120s)
+  (definition, start) = settings[each(0..settings.size)]
+  city = TimeZone.new(definition)
+  clocks = zone.parse_posix(definition) else panic("no such zone")
+  today = (at(start) - 7 * day).clamp(0, max_time - 28 * day)
+  permits = [1, 2, 3]
+
+  var rng = random.new(u64(today)), with_stretch = 0, after_72_hours = 0, over_a_weekend = 0
+  for _ in 0..200 {
+    lines =
+      List.filled_by(1 + rng.below(6), _ => [some_long_hours(edit rng), some_long_hours(edit rng)])
+    var signs = List<Sign>()
+    for hours in lines { signs.push(some_long_sign(edit rng, hours, permits, today)) }
+
+    curb = Curb { length: 9, signs }
+    arrival = today + rng.below(7 * day)
+    query = some_query(edit rng, permits, arrival, min(arrival + 1 + rng.below(42 * day), max_time))
+    answer = curb.check(city, query)
+    expect answer == model(curb, clocks, query, 1800)
+
+    with_stretch += Int(answer.longer is not none)
+    sign = signs[answer.stay.sign else continue]
+    after_72_hours += Int(sign.rule == :limit(72 * 60))
+    is_paused = sign.rule is :limit(_)
+      and sign.schedule.hours.size > 0
+      and sign.schedule.hours.all(hours => hours.days == weekdays)
+    over_a_weekend += Int(is_paused and is_weekend_between(clocks, arrival, answer.stay.departure))
+  }
+
+  expect with_stretch >= 40 and after_72_hours >= 10 and over_a_weekend >= 5
 }

@@ -304,3 +304,71 @@ test "the library agrees with the model on stays of weeks, from any second" {
 
   expect with_stretch >= 40 and after_72_hours >= 10 and over_a_weekend >= 5
 }
+
+// ---- Stays of seconds ----
+
+// The clocks change at each of these times. The first zone's minutes aren't those of UTC, as
+// Monrovia's weren't until 1972, and it changes in the middle of one.
+const changes: List<(Text, Text)> = [
+  ("AAA0:44:30BBB0:42:07,M4.5.6/23:59:20,M10.5.0", "2027-04-25 00:44"),
+  ("AAA0:44:30BBB0:42:07,M3.2.0,M4.5.6/24:00:40", "2027-04-25 00:43"),
+  ("PST8PDT,M3.2.0,M11.1.0", "2027-03-14 10:00"),
+  ("PST8PDT,M3.2.0,M11.1.0", "2027-11-07 09:00"),
+]
+
+// These start within minutes of what the clocks show just before or after `change`.
+fn some_brief_hours(edit rng: random.Rng, clocks: zone.Zone, change: Int) -> Hours {
+  wall = clocks.to_local(Moment.from_seconds(change + 120 * rng.below(2) - 60)).time
+  start = (wall.hour * 60 + wall.minute + rng.below(8) - 4).floor_mod(1440)
+  Hours { ..some_hours(edit rng), start: i32(start), end: i32((start + rng.below(5)) % 1440 + 1) }
+}
+
+fn some_brief_sign(edit rng: random.Rng, hours: [Hours], permits: [Int], change: Int) -> Sign {
+  sign = some_sign(edit rng, hours, permits, change)
+  starts = change - 240 + rng.below(360)
+  ends = starts + 1 + rng.below(240)
+  Sign {
+    ..sign,
+    rule: if sign.rule is :limit(_) { :limit(i32(1 + rng.below(4))) } else { sign.rule },
+    schedule: Schedule {
+      hours: sign.schedule.hours,
+      starts: if rng.below(3) == 0 { starts } else { none },
+      ends: if rng.below(3) == 0 { ends } else { none },
+    },
+  }
+}
+
+test "the library agrees with the model second by second, as the clocks change" {
+  set_time_limit(120s)
+  (definition, when) = changes[each(0..changes.size)]
+  city = TimeZone.new(definition)
+  clocks = zone.parse_posix(definition) else panic("no such zone")
+  change = at(when)
+  expect city.reading(change - 60).offset != city.reading(change + 60).offset
+  permits = [1, 2, 3]
+
+  var rng = random.new(u64(change)), with_stretch = 0, with_odd_seconds = 0
+  for _ in 0..200 {
+    lines = List.filled_by(1 + rng.below(7), _ => [
+      some_brief_hours(edit rng, clocks, change),
+      some_brief_hours(edit rng, clocks, change),
+    ])
+    var signs = List<Sign>()
+    for hours in lines {
+      signs.push(some_brief_sign(edit rng, hours, permits, change))
+    }
+
+    curb = Curb { length: 9, signs }
+    arrival = change - 240 + rng.below(300)
+    query = some_query(edit rng, permits, arrival, arrival + 1 + rng.below(600))
+    answer = curb.check(city, query)
+    expect answer == model(curb, clocks, query, 1)
+
+    with_stretch += Int(answer.longer is not none)
+    with_odd_seconds += Int(
+      answer.stay.sign is not none and (answer.stay.departure - arrival) % 60 != 0
+    )
+  }
+
+  expect with_stretch >= 40 and with_odd_seconds >= 20
+}

@@ -117,6 +117,7 @@ pub spec fn is_right(answer: Answer, curb: Curb, zone: TimeZone, query: Query) -
   is_the_latest = arrival <= departure <= horizon
     and law.is_legal(visit, position, position + length, departure)
     and law.is_forced(visit, position, position + length, answer.stay, horizon)
+    and law.names_the_first(visit, position, position + length, answer.stay)
   if departure >= horizon { return is_the_latest and answer.longer is none }
 
   allows_longer = if answer.longer is some(stretch) {

@@ -2,7 +2,7 @@
 // and none of it is built. It calls none of the code, so a slip there can't change it too.
 
 import ./calendar
-import ./clock { Time, TimeZone }
+import ./clock { Time, TimeZone, max_time }
 import ./sign { Sign }
 import ./stretch { Stretch }
 import ./visit { Stay, Visit }
@@ -83,6 +83,27 @@ pub spec fn is_forced(visit: Visit, from: Int, to: Int, stay: Stay, horizon: Tim
     and any point in from..to { breaks(visit, visit.signs[index], point, stay.departure + 1) }
 }
 
+// The sign at index `a` is the one to name, if it ends a stay together with the one at `b`.
+pub spec fn comes_first(signs: [Sign], a: Int, b: Int) -> Bool {
+  0 <= a < signs.size
+    and 0 <= b < signs.size
+    and (signs[a].precedence > signs[b].precedence
+      or (signs[a].precedence == signs[b].precedence and a <= b))
+}
+
+// Of the signs that one more second would break at this point, none comes before the one that's
+// named.
+pub spec fn names_the_first_at(visit: Visit, point: Int, stay: Stay) -> Bool {
+  named = stay.sign else return true
+  stay.departure < max_time and every index, sign in visit.signs {
+    if breaks(visit, sign, point, stay.departure + 1) { comes_first(visit.signs, named, index) }
+  }
+}
+
+pub spec fn names_the_first(visit: Visit, from: Int, to: Int, stay: Stay) -> Bool {
+  every point in from..to { names_the_first_at(visit, point, stay) }
+}
+
 // The stretch is on the curb, and is all of a run that's legal until `wanted`. A vehicle fits at
 // its position, and the stay that it gives is the right one for that position.
 pub spec fn is_offer(
@@ -102,6 +123,7 @@ pub spec fn is_offer(
     and wanted <= stay.departure <= horizon
     and is_legal(visit, position, position + length, stay.departure)
     and is_forced(visit, position, position + length, stay, horizon)
+    and names_the_first(visit, position, position + length, stay)
 }
 
 // The stretch takes no longer a move from `asked` than `other` does.
@@ -151,6 +173,9 @@ pub proof fn same_between_edges(visit: Visit, start: Int, end: Int, departure: T
   require every sign in visit.signs { not start < sign.from < end and not start < sign.to < end }
   claim every point in start..end {
     is_legal_at(visit, point, departure) == is_legal_at(visit, start, departure)
+      and every sign in visit.signs {
+        breaks(visit, sign, point, departure) == breaks(visit, sign, start, departure)
+      }
   } by {
     filter_same(
       visit.signs,

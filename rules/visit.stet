@@ -23,6 +23,7 @@ pub fn Visit.stay(self, from: Int, to: Int, horizon: Time) -> Stay {
   claim @arrival <= result.departure <= horizon
   claim law.is_legal(self, from, to, result.departure)
   claim law.is_forced(self, from, to, result, horizon)
+  claim law.names_the_first(self, from, to, result)
 
   var stay = Stay { departure: horizon, sign: none }, point = from
   while point < to {
@@ -33,6 +34,8 @@ pub fn Visit.stay(self, from: Int, to: Int, horizon: Time) -> Stay {
     // The part of the vehicle that's been looked at is legal, and stays so as the stay gets
     // shorter.
     invariant law.is_legal(self, from, point, stay.departure)
+    invariant law.names_the_first(self, from, point, stay)
+    invariant (stay.sign is none) == (stay.departure == horizon)
 
     spec before = stay
     stay = @shorten(stay, point, horizon)
@@ -41,7 +44,17 @@ pub fn Visit.stay(self, from: Int, to: Int, horizon: Time) -> Stay {
       law.leaving_early_is_legal(self, done, stay.departure, before.departure)
     }
 
+    prove every done in from..point { law.names_the_first_at(self, done, stay) } by {
+      prove law.names_the_first_at(self, done, before)
+        and law.is_legal_at(self, done, before.departure)
+      if stay.departure < before.departure {
+        law.leaving_early_is_legal(self, done, stay.departure + 1, before.departure)
+      }
+    }
+
     proof law.same_between_edges(self, point, edge, stay.departure)
+    proof law.same_between_edges(self, point, edge, min(stay.departure + 1, horizon))
+    prove every next in point..edge { law.names_the_first_at(self, next, stay) }
     point = edge
   }
 
@@ -68,9 +81,15 @@ pub fn Visit.next_edge(self, point: Int, end: Int) -> Int {
 fn Visit.shorten(self, so_far: Stay, point: Int, horizon: Time) -> Stay {
   proved require @arrival <= so_far.departure <= horizon,
     every sign in @signs { law.is_sound(sign) }
+  proved require (so_far.sign is none) == (so_far.departure == horizon)
   require so_far.sign is not some(named) or named < @signs.size
   claim @arrival <= result.departure <= so_far.departure
   claim law.is_legal_at(self, point, result.departure)
+  claim law.names_the_first_at(self, point, result)
+  claim if result.departure == so_far.departure and so_far.sign is some(earlier) {
+    result.sign is some(named) and law.comes_first(@signs, named, earlier)
+  }
+
   claim result == so_far
     or (result.sign is some(named)
       and named < @signs.size
@@ -82,6 +101,18 @@ fn Visit.shorten(self, so_far: Stay, point: Int, horizon: Time) -> Stay {
   for index, sign in @signs {
     invariant @arrival <= stay.departure <= so_far.departure
     invariant every done in @signs[..index] { not law.breaks(self, done, point, stay.departure) }
+    invariant (stay.sign is none) == (stay.departure == horizon)
+    invariant if stay.sign is some(named) {
+      every done in 0..index {
+        if law.breaks(self, @signs[done], point, stay.departure + 1) {
+          law.comes_first(@signs, named, done)
+        }
+      }
+    }
+
+    invariant if stay.departure == so_far.departure and so_far.sign is some(earlier) {
+      stay.sign is some(named) and law.comes_first(@signs, named, earlier)
+    }
 
     if not sign.covers(point) or sign.is_lifted(@permits) { continue }
 
@@ -99,6 +130,7 @@ fn Visit.shorten(self, so_far: Stay, point: Int, horizon: Time) -> Stay {
       continue
     }
 
+    proof law.leaving_early_is_legal(self, point, min(deadline + 1, stay.departure), stay.departure)
     stay = Stay { departure: deadline, sign: index }
   }
 

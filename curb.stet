@@ -127,6 +127,8 @@ pub spec fn is_right(answer: Answer, curb: Curb, zone: TimeZone, query: Query) -
   is_the_nearest = every other in 0..=curb.length - length {
     if law.is_legal(visit, other, other + length, departure + 1) {
       law.is_as_near(answer.longer, position, other)
+        and answer.longer is some(stretch)
+        and law.wins_a_tie(visit, stretch, length, position, other, horizon)
     }
   }
 

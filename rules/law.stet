@@ -104,6 +104,15 @@ pub spec fn names_the_first(visit: Visit, from: Int, to: Int, stay: Stay) -> Boo
   every point in from..to { names_the_first_at(visit, point, stay) }
 }
 
+// The stretch's stay is the right one for its position.
+pub spec fn is_the_stay_at(visit: Visit, stretch: Stretch, length: Int, horizon: Time) -> Bool {
+  Stretch { position, stay, .. } = stretch
+  stay.departure <= horizon
+    and is_legal(visit, position, position + length, stay.departure)
+    and is_forced(visit, position, position + length, stay, horizon)
+    and names_the_first(visit, position, position + length, stay)
+}
+
 // The stretch is on the curb, and is all of a run that's legal until `wanted`. A vehicle fits at
 // its position, and the stay that it gives is the right one for that position.
 pub spec fn is_offer(
@@ -120,15 +129,31 @@ pub spec fn is_offer(
     and is_legal(visit, from, to, wanted)
     and (from == 0 or not is_legal_at(visit, from - 1, wanted))
     and (to == curb_length or not is_legal_at(visit, to, wanted))
-    and wanted <= stay.departure <= horizon
-    and is_legal(visit, position, position + length, stay.departure)
-    and is_forced(visit, position, position + length, stay, horizon)
-    and names_the_first(visit, position, position + length, stay)
+    and wanted <= stay.departure
+    and is_the_stay_at(visit, stretch, length, horizon)
 }
 
 // The stretch takes no longer a move from `asked` than `other` does.
 pub spec fn is_as_near(offer: Stretch?, asked: Int, other: Int) -> Bool {
   offer is some(stretch) and (stretch.position - asked).abs() <= (other - asked).abs()
+}
+
+// If `other` takes the same move from `asked` as the stretch does, it allows no longer, and if it's
+// nearer the curb's start, it allows less.
+pub spec fn wins_a_tie(
+  visit: Visit,
+  stretch: Stretch,
+  length: Int,
+  asked: Int,
+  other: Int,
+  horizon: Time,
+) -> Bool {
+  if other == stretch.position or (stretch.position - asked).abs() != (other - asked).abs() {
+    return true
+  }
+
+  to_win = stretch.stay.departure + Int(other > stretch.position)
+  to_win > horizon or not is_legal(visit, other, other + length, to_win)
 }
 
 // Any other sign is refused before a stay is worked out.
@@ -197,4 +222,46 @@ pub proof fn is_latest(
   require is_legal(visit, from, to, stay.departure), is_forced(visit, from, to, stay, horizon)
   require departure <= horizon
   claim is_legal(visit, from, to, departure) == (departure <= stay.departure)
+}
+
+// Comparing two stretches' departures settles a tie between them.
+pub proof fn longer_wins_a_tie(
+  visit: Visit,
+  best: Stretch?,
+  next: Stretch,
+  length: Int,
+  asked: Int,
+  horizon: Time,
+) {
+  require is_the_stay_at(visit, next, length, horizon)
+  require if best is some(found) {
+    is_the_stay_at(visit, found, length, horizon) and found.position < next.position
+  }
+
+  claim if best is some(found) {
+    if next.stay.departure > found.stay.departure {
+      wins_a_tie(visit, next, length, asked, found.position, horizon)
+    } else {
+      wins_a_tie(visit, found, length, asked, next.position, horizon)
+    }
+  }
+
+  if best is some(found) {
+    is_latest(
+      visit,
+      found.position,
+      found.position + length,
+      found.stay,
+      horizon,
+      next.stay.departure,
+    )
+    is_latest(
+      visit,
+      next.position,
+      next.position + length,
+      next.stay,
+      horizon,
+      min(found.stay.departure + 1, horizon),
+    )
+  }
 }

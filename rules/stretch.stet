@@ -31,6 +31,8 @@ pub fn nearest_stretch(visit: Visit, spot: Spot, wanted: Time, horizon: Time) ->
   claim every other in 0..=spot.curb_length - spot.length {
     if law.is_legal(visit, other, other + spot.length, wanted) {
       law.is_as_near(result, spot.position, other)
+        and result is some(found)
+        and law.wins_a_tie(visit, found, spot.length, spot.position, other, horizon)
     }
   }
 
@@ -45,6 +47,17 @@ pub fn nearest_stretch(visit: Visit, spot: Spot, wanted: Time, horizon: Time) ->
       }
     }
 
+    // Nor does one that's as near deserve to win the tie.
+    invariant if best is some(found) {
+      found.position < from
+        and law.is_offer(visit, found, spot.length, spot.curb_length, wanted, horizon)
+        and every other in 0..=spot.curb_length - spot.length {
+          if other < from and law.is_legal(visit, other, other + spot.length, wanted) {
+            law.wins_a_tie(visit, found, spot.length, spot.position, other, horizon)
+          }
+        }
+    }
+
     if best is some(found) and from - spot.position > spot.distance_to(found.position) { break }
 
     to = first_blocked(visit, from, spot.curb_length, wanted)
@@ -53,6 +66,7 @@ pub fn nearest_stretch(visit: Visit, spot: Spot, wanted: Time, horizon: Time) ->
       stay = visit.stay(position, position + spot.length, horizon)
       proof law.is_latest(visit, position, position + spot.length, stay, horizon, wanted)
       stretch = Stretch { from, to, position, stay }
+      proof law.longer_wins_a_tie(visit, best, stretch, spot.length, spot.position, horizon)
       if best is not some(found) or spot.prefers(stretch, found) { best = stretch }
     }
 

@@ -59,6 +59,63 @@ pub proof fn nobody_is_towed(
   }
 }
 
+// No part of a vehicle is left for longer than a limit that names none of its permits, if that's
+// posted all the while and no sign is above it.
+pub proof fn nobody_overstays(
+  curb: Curb,
+  zone: TimeZone,
+  query: Query,
+  limit: Size,
+  minutes: i32,
+  point: Int,
+) {
+  require limit < curb.signs.size, curb.signs[limit].rule == :limit(minutes)
+  require every permit in query.permits { not curb.signs[limit].lifted_by.has(permit) }
+  require query.position <= point < query.position + query.length
+  require every now: Time {
+    if query.arrival <= now <= query.arrival + minutes * 60 {
+      is_up(curb.signs[limit], zone, point, now)
+    }
+  }
+
+  require every other in curb.signs { other.precedence <= curb.signs[limit].precedence }
+  claim if curb.check(zone, query) returns answer {
+    answer.stay.departure <= query.arrival + minutes * 60
+  }
+
+  end = query.arrival + minutes * 60 + 1
+  if curb.check(zone, query) returns answer and end <= answer.stay.departure {
+    neighbors = law.signs_at(curb.signs, point)
+    law.count_over_phase(
+      curb.signs[limit],
+      neighbors,
+      zone,
+      query.arrival,
+      query.arrival,
+      end,
+      true,
+    )
+    law.leaving_early_is_legal(visit_of(curb, zone, query), point, end, answer.stay.departure)
+  }
+}
+
+// A driver who moves to the stretch that's offered, and asks again, is given the stay that it
+// promised.
+pub proof fn nobody_moves_for_nothing(curb: Curb, zone: TimeZone, query: Query) {
+  claim if curb.check(zone, query) returns here and here.longer is some(stretch) {
+    curb.check(zone, Query { ..query, position: stretch.position }).stay == stretch.stay
+      and stretch.stay.departure > here.stay.departure
+  }
+
+  if curb.check(zone, query) returns here and here.longer is some(stretch) {
+    visit = visit_of(curb, zone, query)
+    there = curb.check(zone, Query { ..query, position: stretch.position }).stay
+    to = stretch.position + query.length
+    law.is_latest(visit, stretch.position, to, there, query.horizon, stretch.stay.departure)
+    law.is_latest(visit, stretch.position, to, stretch.stay, query.horizon, there.departure)
+  }
+}
+
 // The sign that sends a driver away is posted at that time, and names none of their permits. If
 // it's a limit, they've had at least that long.
 pub proof fn nobody_is_hurried(curb: Curb, zone: TimeZone, query: Query) {

@@ -95,7 +95,6 @@ pub proof fn nobody_overstays(
       end,
       true,
     )
-    law.leaving_early_is_legal(visit_of(curb, zone, query), point, end, answer.stay.departure)
   }
 }
 
@@ -150,9 +149,6 @@ pub proof fn no_sign_is_blank(curb: Curb, index: Size) {
       if calendar.is_chosen(hours, day) { calendar.are_on(hours, day * 86_400 + hours.start * 60) }
     }
   }
-
-  prove sign.covers(sign.from)
-  prove calendar.is_posted(dates, dates.starts else 0, 0)
 }
 
 spec fn is_up(sign: Sign, zone: TimeZone, point: Int, now: Time) -> Bool {

@@ -47,6 +47,7 @@ pub spec fn are_in_range(hours: Hours) -> Bool {
 
 // ---- Lemmas ----
 
+// A date is in its month's last seven days just if a week later is in another month.
 pub proof fn a_week_later(day: Int) {
   require -719_528 <= day <= 2_932_896 - 7
 
@@ -54,7 +55,8 @@ pub proof fn a_week_later(day: Int) {
   claim (time.date_of_epoch_day(day + 7).month != date.month)
     == (date.day + 7 > time.month_length(date.year, date.month))
 
-  time.date_round_trip_from_day(day)
+  // A week later is in the same month, the next month or the next year. Each case writes that date
+  // out, and no two dates have the same number.
   time.date_round_trip_from_day(day + 7)
   left = date.day + 7 - time.month_length(date.year, date.month)
   if left <= 0 {

@@ -112,10 +112,10 @@ fn Hours.start_on(self, day: time.DayNumber) -> Bool {
   proved require day <= 2_932_896 - 7
   claim result == calendar.is_chosen(self, day)
 
-  proof time.date_round_trip_from_day(day)
-  proof calendar.a_week_later(day)
   weekday = (day + 3).floor_mod(7)  // Day 0 was a Thursday.
-  prove time.weekday_of(time.date_of_epoch_day(day)) == weekday + 1
+
+  // The steps show that each mask tests the bit that the calendar names.
+  proof time.date_round_trip_from_day(day)
   prove ((@days & (monday << weekday)) != 0) == calendar.has_bit(@days, weekday + 1) by {
     cases weekday
   }
@@ -126,17 +126,14 @@ fn Hours.start_on(self, day: time.DayNumber) -> Bool {
   var weeks = first_week << ((date.day - 1) / 7)
   if date.day + 7 > time.days_in_month(date.year, date.month) { weeks |= last_week }
   month = u16(1) << (date.month - 1)
-  prove ((@only_months & month) != 0) == calendar.has_bit(@only_months, date.month) by {
-    cases date.month
-  }
+  prove ((@only_months & month) != 0) == calendar.has_bit(@only_months, date.month)
 
+  proof calendar.a_week_later(day)
   spec week = (date.day - 1) / 7 + 1
   prove ((@only_weeks & weeks) != 0)
-      == (calendar.has_bit(@only_weeks, week)
-        or (calendar.has_bit(@only_weeks, 6)
-          and date.day + 7 > time.month_length(date.year, date.month))) by {
-    cases week
-  }
+    == (calendar.has_bit(@only_weeks, week)
+      or (calendar.has_bit(@only_weeks, 6)
+        and date.day + 7 > time.month_length(date.year, date.month)))
 
   (@only_weeks == 0 or (@only_weeks & weeks) != 0)
     and (@only_months == 0 or (@only_months & month) != 0)

@@ -34,8 +34,9 @@ pub fn Visit.stay(self, from: Int, to: Int, horizon: Time) -> Stay {
     // The part of the vehicle that's been looked at is legal, and stays so as the stay gets
     // shorter.
     invariant law.is_legal(self, from, point, stay.departure)
+
+    // No sign over that part should be named in place of this one.
     invariant law.names_the_first(self, from, point, stay)
-    invariant (stay.sign is none) == (stay.departure == horizon)
 
     spec before = stay
     stay = @shorten(stay, point, horizon)
@@ -45,8 +46,6 @@ pub fn Visit.stay(self, from: Int, to: Int, horizon: Time) -> Stay {
     }
 
     prove every done in from..point { law.names_the_first_at(self, done, stay) } by {
-      prove law.names_the_first_at(self, done, before)
-        and law.is_legal_at(self, done, before.departure)
       if stay.departure < before.departure {
         law.leaving_early_is_legal(self, done, stay.departure + 1, before.departure)
       }
@@ -54,7 +53,6 @@ pub fn Visit.stay(self, from: Int, to: Int, horizon: Time) -> Stay {
 
     proof law.same_between_edges(self, point, edge, stay.departure)
     proof law.same_between_edges(self, point, edge, min(stay.departure + 1, horizon))
-    prove every next in point..edge { law.names_the_first_at(self, next, stay) }
     point = edge
   }
 
@@ -108,10 +106,6 @@ fn Visit.shorten(self, so_far: Stay, point: Int, horizon: Time) -> Stay {
           law.comes_first(@signs, named, done)
         }
       }
-    }
-
-    invariant if stay.departure == so_far.departure and so_far.sign is some(earlier) {
-      stay.sign is some(named) and law.comes_first(@signs, named, earlier)
     }
 
     if not sign.covers(point) or sign.is_lifted(@permits) { continue }

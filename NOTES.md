@@ -34,4 +34,5 @@
 - If several things are wrong, a refusal blames the curb's length, then the first bad sign, then the
   vehicle, and then the times. Of a sign's flaws, it gives the first that `curb_Flaw` lists.
 - A sign whose dates miss all of its hours isn't refused. It's just never posted.
+- A zone's file that's cut short, or that counts leap seconds, is refused.
 - A sign may reach past the ends of the curb. A vehicle may not.

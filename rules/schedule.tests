@@ -23,6 +23,15 @@ test "each day's bit is that day" {
     == [index + 1, index + 8, index + 15, index + 22]
 }
 
+test "each week's bit is that week, and the weekdays are Monday to Friday" {
+  bits = [first_week, second_week, third_week, fourth_week, fifth_week]
+  index = each(0..5)
+  fridays = Hours { days: friday, start: 0, end: 1440, only_weeks: bits[index] }
+  expect days_on(fridays, "2027-01") == [1 + 7 * index]
+  expect days_on(Hours { ..fridays, days: weekdays, only_weeks: first_week }, "2027-02")
+    == [1, 2, 3, 4, 5]
+}
+
 test "hours past midnight belong to the day, the week and the month in which they start" {
   hours = Hours { days: sunday, start: 22 * 60, end: 6 * 60, only_weeks: last_week, only_months: 1 }
   expect not is_on(hours, "2027-01-31 05:00")

@@ -1,5 +1,5 @@
-// Gives TimeZone.new real files, whole, cut short and damaged. zones/los_angeles.tzif is
-// America/Los_Angeles from IANA's database 2025b, which is in the public domain.
+// Gives TimeZone.new real files, whole, cut short and damaged. Those in zones/ are
+// America/Los_Angeles and right/UTC from IANA's database 2025b, which is in the public domain.
 
 import tzdata
 import /curb { Curb, Query }
@@ -8,8 +8,9 @@ import /rules/helpers { at }
 import /rules/sign { Sign }
 
 const los_angeles: [u8] = embed "zones/los_angeles.tzif"
+const leap_seconds: [u8] = embed "zones/leap_seconds.tzif"
 
-// Where the parts of that file begin. What comes before `header` is only for old readers.
+// Where the parts of Los Angeles's file begin. What comes before `header` is only for old readers.
 const header = 1042
 const change_count = 186
 const change_times = header + 44
@@ -35,6 +36,10 @@ test "a file gives its listed changes, and then its yearly rule" {
 test "a file that's cut short anywhere is refused" {
   file = each(copy los_angeles, file_of("Australia/Lord_Howe"), file_of("UTC"))
   for size in 0..file.size { expect TimeZone.new(file[..size]) fails :unreadable }
+}
+
+test "a file that counts leap seconds is refused, since Unix times don't" {
+  expect TimeZone.new(leap_seconds) fails :unreadable
 }
 
 test "a file whose damage shows is refused" {

@@ -66,26 +66,46 @@ for each day to the horizon, or 0.7 s for `curb_max_time`, at each part of the c
 
 ## What's proved
 
-These hold for every call of `curb_Curb_check` that gives an answer. [rules/law.stet](rules/law.stet)
-says what's legal, and [proved.stet](proved.stet) has the harms that are ruled out.
+[rules/law.stet](rules/law.stet) says what's legal, [rules/calendar.stet](rules/calendar.stet) says when
+a sign is posted, and `has_flaw` in [rules/flaw.stet](rules/flaw.stet) says which signs are wrong. None
+of them calls the code that it judges. [proved.stet](proved.stet) has the harms that are ruled out.
+
+For every call of `curb_Curb_check` that gives an answer:
 
 - The vehicle's whole length is legal for every second up to the departure. One second more would break
   the sign that's named, and if none is named, the departure is the horizon.
+- A sign is posted at just the times that its dates, days, weeks, months and hours give, by the zone's
+  clocks.
 - A permit lifts only the signs that name it, and showing more permits never shortens a stay.
 - A time limit counts exactly the seconds during which it's posted and not set aside.
-- The stretch fits the vehicle and allows longer, and the stay that's given for it is right too. No
-  position that allows longer is nearer, and if there's any such position, a stretch is given.
+- The stretch fits the vehicle and allows longer, and asking again there gives the stay that it promised.
+  No position that allows longer is nearer, and if there's any such position, a stretch is given.
+- Ties between signs, and between stretches, are broken as [NOTES.md](NOTES.md) says.
 
-Given real `kind`s and enough memory, the call also ends and doesn't panic.
-It refuses only a flawed sign, a vehicle that isn't on the curb,
-or times that are out of range or out of order.
+For any input:
+
+- `curb_Curb_check` refuses exactly a bad curb, a vehicle that isn't on it, and times that are out of
+  range or out of order. It and `curb_Curb_problem` name the first thing that's wrong, and for a sign,
+  its index and a flaw that it has.
+- `curb_TimeZone_new` accepts exactly what Stet's zone library does, and keeps the offset that the
+  library gives for every second up to `curb_max_time`.
+- Given real `kind`s and enough memory, all three calls end and don't panic.
+
+The proofs stop at Stet's own libraries. They assume those libraries' claims, and take as given which
+bytes are a zone, what its offsets are, and which date a day is.
 
 ## What's only tested
 
-- Which times a sign's dates, days, weeks, months and hours mean, and reading the time zone. The proofs
-  take those as given.
-- Which signs count as flawed, and how ties between signs or stretches are broken.
-- The calls from C, by test/hosts.sh.
+- That a zone's file is read correctly. A file for Los Angeles is passed from C, and the bans that come
+  back are compared with the C library's clocks and calendar.
+- That a file that's cut short is refused. Other damage may not be: the format has no checksum, so a
+  changed byte can make another valid zone, and its answers would be wrong for your city.
+- That each constant, such as `curb_third_week`, is the bit that its name says.
+- The calls from C, and sharing a curb and a zone between threads, by test/hosts.sh.
 
-tests/model.tests compares whole answers with a model that walks every minute and centimeter of 2,400
-random curbs, around changes of the clocks and ends of months.
+A `kind` that doesn't exist is checked for on every call. Your pointers and sizes are trusted.
+
+As a check on the law itself, tests/model.tests compares whole answers with a model that walks every
+centimeter of random curbs, around changes of the clocks and ends of months. It takes 2,400 by the
+minute for up to a day and a half, 1,600 by the half hour for up to six weeks, with 72-hour limits and
+counts that run over weekends, and 800 by the second for up to ten minutes.

@@ -1,5 +1,6 @@
 // Harms that never come to a driver. The claims here are about the exported call and the signs as
 // they were given, so they'd catch a mistake in rules/law.stet, which only their proofs use.
+// They do rely on rules/calendar.stet for when a sign is posted.
 
 import ./curb { Curb, Query }
 import ./rules/calendar

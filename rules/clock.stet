@@ -14,7 +14,7 @@ pub type BadTimeZone = unreadable
 // A time during which the clocks aren't changed. It begins where the one before it ends.
 data Era { end: Time, offset: zone.OffsetSeconds }
 
-// Every change of a city's clocks. It takes up to 260 KB, so make one and share it.
+// Every change of a city's clocks. A real city's takes up to 260 KB, so make one and share it.
 pub type TimeZone { eras: List<Era>, last_offset: zone.OffsetSeconds }
   claim every i in 0..@eras.size {
     every j in i..@eras.size { @eras[i].end <= @eras[j].end }

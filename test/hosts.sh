@@ -17,3 +17,6 @@ dist/library_test
 
 compile zone_file_test
 dist/zone_file_test tests/zones/los_angeles.tzif
+
+compile work_test
+dist/work_test

@@ -1,0 +1,81 @@
+// Tests that an answer takes only the work that it needs. Each test compares the processor time of
+// two calls, so it doesn't depend on how fast or busy the machine is.
+#include <math.h>
+#include <string.h>
+#include <time.h>
+
+#include "curb.h"
+#include "expect.h"
+
+enum { HOUR = 3600, DAY = 24 * HOUR, WEEK = 7 * DAY, MAX_SIGNS = 200 };
+static const int64_t nine_am = 1799254800;  // Wednesday 6 January 2027, in San Francisco.
+static const int64_t resident = 1;
+static const curb_Hours daytime = {.days = curb_weekdays, .start = 8 * 60, .end = 18 * 60};
+static curb_TimeZone zone;
+
+typedef struct { int64_t length; size_t count; curb_Sign signs[MAX_SIGNS]; } Block;
+typedef struct { curb_Answer answer; double seconds; } Timed;
+
+static void add(Block *block, curb_Sign sign) {
+  EXPECT(block->count < MAX_SIGNS);
+  block->signs[block->count++] = sign;
+}
+
+static double processor_seconds(void) {
+  struct timespec now;
+  EXPECT(clock_gettime(CLOCK_THREAD_CPUTIME_ID, &now) == 0);
+  return now.tv_sec + now.tv_nsec / 1e9;
+}
+
+// Gives the best of three timings, each long enough for the clock to measure.
+static Timed ask(const Block *block, curb_Query query) {
+  curb_Curb curb = {.length = block->length, .signs = {block->signs, block->count}};
+  Timed timed = {.seconds = INFINITY};
+  for (int round = 0; round < 3; round++) {
+    double start = processor_seconds(), spent;
+    int calls = 0;
+    do {
+      curb_AnswerOrProblem answer = curb_Curb_check(&curb, &zone, &query);
+      EXPECT(answer.kind == curb_AnswerOrProblem_ok);
+      timed.answer = answer.ok;
+      calls++;
+    } while ((spent = processor_seconds() - start) < 200e-6);
+    if (spent / calls < timed.seconds) timed.seconds = spent / calls;
+  }
+  return timed;
+}
+
+// No parking in the daytime, apart from a two-hour bay of 6 m at the start of every 10 m.
+static Block block_of_bays(int bays) {
+  Block block = {.length = bays * 1000};
+  add(&block, (curb_Sign){.rule = {.kind = curb_Rule_no_parking}, .to = block.length,
+                          .schedule = {.hours = {&daytime, 1}}});
+  for (int i = 0; i < bays; i++) {
+    add(&block, (curb_Sign){.rule = {.kind = curb_Rule_limit, .limit = 120}, .from = i * 1000, .to = i * 1000 + 600,
+                            .precedence = 1, .schedule = {.hours = {&daytime, 1}}, .lifted_by = {&resident, 1}});
+  }
+  return block;
+}
+
+// This car sticks out of the last bay.
+static curb_Query car_at_the_end(const Block *block, int64_t horizon) {
+  return (curb_Query){.position = block->length - 500, .length = 450, .arrival = nine_am, .horizon = horizon};
+}
+
+static void test_two_hours_in_a_bay_with_the_farthest_horizon(void) {
+  Block block = block_of_bays(20);
+  Timed near = ask(&block, car_at_the_end(&block, nine_am + WEEK));
+  Timed far = ask(&block, car_at_the_end(&block, curb_max_time));
+  EXPECT(far.answer.longer.is_some && far.answer.longer.value.stay.departure == nine_am + 2 * HOUR);
+  EXPECT(far.seconds < 10 * near.seconds);
+}
+
+int main(void) {
+  const char *tz = "PST8PDT,M3.2.0,M11.1.0";
+  curb_TimeZoneOrBadTimeZone made = curb_TimeZone_new((curb_Bytes){(const uint8_t *)tz, strlen(tz)});
+  EXPECT(made.kind == curb_TimeZoneOrBadTimeZone_ok);
+  zone = made.ok;
+
+  test_two_hours_in_a_bay_with_the_farthest_horizon();
+  curb_drop_TimeZone(&zone);
+}

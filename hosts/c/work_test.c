@@ -70,12 +70,85 @@ static void test_two_hours_in_a_bay_with_the_farthest_horizon(void) {
   EXPECT(far.seconds < 10 * near.seconds);
 }
 
+// ---- Random blocks ----
+
+static int below(int bound) {
+  static uint64_t state = 1;
+  state = state * 6364136223846793005u + 1442695040888963407u;
+  return (state >> 33) % bound;
+}
+
+// There are few of these, so that one sign often sets another aside for all of its hours.
+static const curb_Hours lines[] = {
+  {.days = curb_weekdays, .start = 8 * 60, .end = 18 * 60},
+  {.days = curb_every_day, .start = 22 * 60, .end = 6 * 60},
+  {.days = curb_tuesday, .start = 6 * 60, .end = 8 * 60, .only_weeks = curb_last_week, .only_months = 1 << 3},
+};
+
+static curb_Rule some_rule(void) {
+  if (below(3) == 0) return (curb_Rule){.kind = below(2) ? curb_Rule_no_parking : curb_Rule_free};
+  return (curb_Rule){.kind = curb_Rule_limit, .limit = 30 << below(10)};
+}
+
+// A ban with up to 60 bays in it, and a few other signs that may be temporary, in any order.
+static Block some_block(void) {
+  int bays = 1 + below(60);
+  Block block = {.length = bays * 1000};
+  curb_Schedule usual = {.hours = {&lines[below(2)], 1 + below(2)}};
+  add(&block, (curb_Sign){.rule = {.kind = curb_Rule_no_parking}, .to = block.length, .schedule = usual});
+
+  for (int i = 0; i < bays; i++) {
+    curb_Rule rule = some_rule();
+    add(&block, (curb_Sign){.rule = rule, .from = i * 1000, .to = i * 1000 + 400 + below(601), .precedence = 1,
+                            .schedule = usual, .lifted_by = {&resident, rule.kind != curb_Rule_free}});
+  }
+
+  for (int others = below(3); others > 0; others--) {
+    int64_t from = below(block.length);
+    add(&block, (curb_Sign){.rule = some_rule(), .from = from, .to = from + 1 + below(block.length),
+                            .precedence = below(3),
+                            .schedule = {.hours = {&lines[below(3)], below(2)},
+                                         .starts = {below(2), nine_am + below(400 * DAY)}}});
+  }
+
+  for (size_t i = 1; i < block.count; i++) {
+    curb_Sign *other = &block.signs[below(i + 1)], sign = block.signs[i];
+    block.signs[i] = *other;
+    *other = sign;
+  }
+  return block;
+}
+
+// The horizon is 50 years off.
+static curb_Query some_query(const Block *block) {
+  int64_t arrival = nine_am + below(WEEK);
+  return (curb_Query){.position = below(block->length - 449), .length = 450, .permits = {&resident, below(2)},
+                      .arrival = arrival, .horizon = arrival + (int64_t)50 * 365 * DAY};
+}
+
+static void test_time_after_the_answer_costs_little(void) {
+  int tried = 0;
+  for (int i = 0; i < 400; i++) {
+    Block block = some_block();
+    curb_Query query = some_query(&block);
+    Timed far = ask(&block, query);
+    curb_Stay last = far.answer.longer.is_some ? far.answer.longer.value.stay : far.answer.stay;
+    if (!last.sign.is_some) continue;
+
+    query.horizon = last.departure + WEEK;
+    EXPECT(far.seconds < 50 * ask(&block, query).seconds);
+    tried++;
+  }
+  EXPECT(tried >= 100);
+}
+
 int main(void) {
   const char *tz = "PST8PDT,M3.2.0,M11.1.0";
   curb_TimeZoneOrBadTimeZone made = curb_TimeZone_new((curb_Bytes){(const uint8_t *)tz, strlen(tz)});
   EXPECT(made.kind == curb_TimeZoneOrBadTimeZone_ok);
   zone = made.ok;
 
+  test_time_after_the_answer_costs_little();
   test_two_hours_in_a_bay_with_the_farthest_horizon();
   curb_drop_TimeZone(&zone);
 }

@@ -61,8 +61,11 @@ int main(void) {
 
 Give it one block at a time, since the work grows with the square of the number of signs, or faster if
 they all overlap. Searching a whole curb whose signs lay four deep took 13 µs for 20 signs, 7 ms for
-1,000 and 0.7 s for 10,000. A ban that's set aside every day is followed day by day, which takes 0.25 µs
-for each day to the horizon, or 0.7 s for `curb_max_time`, at each part of the curb that's looked at.
+1,000 and 0.7 s for 10,000.
+
+A far horizon costs little if a sign ends the stay. If none does, a ban that's set aside every day is
+followed day by day to the horizon. That takes 0.25 µs a day, or 0.7 s for `curb_max_time`, for each such
+ban at each part of the curb that's under the vehicle, or under the position that's offered.
 
 ## What's proved
 
@@ -101,6 +104,7 @@ bytes are a zone, what its offsets are, and which date a day is.
 - That a file that's cut short is refused. Other damage may not be: the format has no checksum, so a
   changed byte can make another valid zone, and its answers would be wrong for your city.
 - That each constant, such as `curb_third_week`, is the bit that its name says.
+- That a far horizon costs little if a sign ends the stay, by timing random blocks. No claim limits the work.
 - The calls from C, and sharing a curb and a zone between threads, by test/hosts.sh.
 
 A `kind` that doesn't exist is checked for on every call. Your pointers and sizes are trusted.

@@ -20,6 +20,10 @@ pub data Stretch {
 pub data Spot { position: Int, length: Int, curb_length: Int }
   where 0 <= position and 0 < length <= curb_length and position <= curb_length - length
 
+// A stretch whose stay hasn't been worked out. That can take far longer than finding the stretch
+// does, so it's only done for the one that's offered, and to break a tie.
+data Place { from: Int, to: Int, position: Int }
+
 // Returns the nearest stretch in which the vehicle fits and may stay until at least `wanted`.
 pub fn nearest_stretch(visit: Visit, spot: Spot, wanted: Time, horizon: Time) -> Stretch? {
   proved require visit.arrival <= wanted <= horizon,
@@ -36,24 +40,26 @@ pub fn nearest_stretch(visit: Visit, spot: Spot, wanted: Time, horizon: Time) ->
     }
   }
 
-  var best: Stretch? = none, from = 0
+  var best: Place? = none, from = 0
   while from < spot.curb_length {
     invariant from == 0 or from == spot.curb_length or not law.is_legal_at(visit, from - 1, wanted)
 
     // No position that's been passed is both legal and nearer than the best so far.
     invariant every other in 0..=spot.curb_length - spot.length {
       if other < from and law.is_legal(visit, other, other + spot.length, wanted) {
-        law.is_as_near(best, spot.position, other)
+        best is some(found)
+          and (found.position - spot.position).abs() <= (other - spot.position).abs()
       }
     }
 
     // Nor does one that's as near deserve to win the tie.
     invariant if best is some(found) {
+      stretch = found.with_stay(visit, spot.length, horizon)
       found.position < from
-        and law.is_offer(visit, found, spot.length, spot.curb_length, wanted, horizon)
+        and law.is_offer(visit, stretch, spot.length, spot.curb_length, wanted, horizon)
         and every other in 0..=spot.curb_length - spot.length {
           if other < from and law.is_legal(visit, other, other + spot.length, wanted) {
-            law.wins_a_tie(visit, found, spot.length, spot.position, other, horizon)
+            law.wins_a_tie(visit, stretch, spot.length, spot.position, other, horizon)
           }
         }
     }
@@ -63,18 +69,27 @@ pub fn nearest_stretch(visit: Visit, spot: Spot, wanted: Time, horizon: Time) ->
     to = first_blocked(visit, from, spot.curb_length, wanted)
     if to - from >= spot.length {
       position = spot.position.clamp(from, to - spot.length)
-      stay = visit.stay(position, position + spot.length, horizon)
-      proof law.is_latest(visit, position, position + spot.length, stay, horizon, wanted)
-      stretch = Stretch { from, to, position, stay }
-      proof law.longer_wins_a_tie(visit, best, stretch, spot.length, spot.position, horizon)
-      if best is not some(found) or spot.prefers(stretch, found) { best = stretch }
+      place = Place { from, to, position }
+      spec next = place.with_stay(visit, spot.length, horizon)
+      proof law.is_latest(visit, position, position + spot.length, next.stay, horizon, wanted)
+      spec so_far = best.map(found => found.with_stay(visit, spot.length, horizon))
+      proof law.longer_wins_a_tie(visit, so_far, next, spot.length, spot.position, horizon)
+      if best is not some(found) or spot.prefers(place, found, visit, horizon) { best = place }
     }
 
     from = visit.next_edge(to, spot.curb_length)
     proof law.same_between_edges(visit, to, from, wanted)
   }
 
-  best
+  (try best).with_stay(visit, spot.length, horizon)
+}
+
+fn Place.with_stay(self, visit: Visit, length: Int, horizon: Time) -> Stretch {
+  proved require visit.arrival <= horizon, every sign in visit.signs { law.is_sound(sign) }
+  proved require length > 0, @position + length <= @to
+
+  stay = visit.stay(@position, @position + length, horizon)
+  Stretch { from: @from, to: @to, position: @position, stay }
 }
 
 // Returns the first point from `from` on that has to be left before `wanted`, or else `end`.
@@ -104,11 +119,13 @@ fn Spot.distance_to(self, position: Int) -> Int {
   (position - @position).abs()
 }
 
-fn Spot.prefers(self, a: Stretch, b: Stretch) -> Bool {
-  require a.position >= 0, b.position >= 0
+fn Spot.prefers(self, a: Place, b: Place, visit: Visit, horizon: Time) -> Bool {
+  proved require visit.arrival <= horizon, every sign in visit.signs { law.is_sound(sign) }
+  proved require 0 <= a.position <= a.to - @length, 0 <= b.position <= b.to - @length
 
   if @distance_to(a.position) == @distance_to(b.position) {
-    return a.stay.departure > b.stay.departure
+    return a.with_stay(visit, @length, horizon).stay.departure
+      > b.with_stay(visit, @length, horizon).stay.departure
   }
 
   @distance_to(a.position) < @distance_to(b.position)

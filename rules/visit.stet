@@ -6,6 +6,8 @@ import ./clock { Time, TimeZone }
 import ./law
 import ./sign { Sign }
 
+const seconds_per_week = 7 * 86_400
+
 // All that decides a stay, apart from where the vehicle stands.
 pub data Visit { signs: [Sign], zone: read TimeZone, permits: [Int], arrival: Time }
 
@@ -19,6 +21,28 @@ pub data Stay {
 
 // Returns the stay of a vehicle that reaches from `from` up to `to`.
 pub fn Visit.stay(self, from: Int, to: Int, horizon: Time) -> Stay {
+  proved require @arrival <= horizon, every sign in @signs { law.is_sound(sign) }
+  claim @arrival <= result.departure <= horizon
+  claim law.is_legal(self, from, to, result.departure)
+  claim law.is_forced(self, from, to, result, horizon)
+  claim law.names_the_first(self, from, to, result)
+
+  // A sign that's always set aside has to be followed day by day, as far as it's asked to be. So
+  // this looks a week ahead, and further only while no sign ends the stay.
+  var span = seconds_per_week
+  loop {
+    decreases horizon - @arrival - span
+    invariant span > 0
+
+    until = min(@arrival + span, horizon)
+    stay = @stay_until(from, to, until)
+    if stay.sign is not none or until == horizon { return stay }
+    span *= 16
+  }
+}
+
+// Returns the same as `stay`, but may follow a sign all the way to the horizon.
+fn Visit.stay_until(self, from: Int, to: Int, horizon: Time) -> Stay {
   proved require @arrival <= horizon, every sign in @signs { law.is_sound(sign) }
   claim @arrival <= result.departure <= horizon
   claim law.is_legal(self, from, to, result.departure)

@@ -1,3 +1,4 @@
+import ./clock { max_time }
 import ./helpers { at, daily, utc }
 import ./schedule { Schedule }
 
@@ -69,4 +70,13 @@ test "of signs that end a stay together, the highest precedence is named, and th
   expect stay_at([loading, Sign { ..front, precedence: 6 }], 1000) == hours(0, 1)
   expect stay_at([front, loading], 1000) == hours(0, 0)
   expect stay_at([loading, front], 1000) == hours(0, 0)
+}
+
+test "a sign is found on either side of each point at which the search looks further" {
+  zone = utc()
+  starts = noon + seconds_per_week * 16.pow(each(0..5)) + each(-1, 0, 1)
+  signs = [Sign { ..loading, schedule: Schedule { starts } }]
+  visit = Visit { signs, zone, permits: [], arrival: noon }
+  expect visit.stay(1000, 1500, max_time) == Stay { departure: starts, sign: 0 }
+  expect visit.stay(1000, 1500, starts) == Stay { departure: starts, sign: none }
 }

@@ -70,6 +70,19 @@ static void test_two_hours_in_a_bay_with_the_farthest_horizon(void) {
   EXPECT(far.seconds < 10 * near.seconds);
 }
 
+// A resident may stay in any of the bays for good, but only one of those stays is asked for.
+static void test_bays_that_are_passed_cost_little(void) {
+  Block one = block_of_bays(1), many = block_of_bays(100);
+  curb_Query query = car_at_the_end(&one, nine_am + (int64_t)100 * 365 * DAY);
+  query.permits = (curb_IntSlice){&resident, 1};
+  Timed first = ask(&one, query);
+
+  query.position = car_at_the_end(&many, query.horizon).position;
+  Timed last = ask(&many, query);
+  EXPECT(last.answer.longer.is_some && last.answer.longer.value.stay.departure == query.horizon);
+  EXPECT(last.seconds < 10 * first.seconds);
+}
+
 // ---- Random blocks ----
 
 static int below(int bound) {
@@ -148,7 +161,8 @@ int main(void) {
   EXPECT(made.kind == curb_TimeZoneOrBadTimeZone_ok);
   zone = made.ok;
 
-  test_time_after_the_answer_costs_little();
   test_two_hours_in_a_bay_with_the_farthest_horizon();
+  test_bays_that_are_passed_cost_little();
+  test_time_after_the_answer_costs_little();
   curb_drop_TimeZone(&zone);
 }

@@ -54,8 +54,11 @@ int main(void) {
   If there's none, nothing ends the stay before your `horizon`.
 - A sign is `no_parking`, a `limit` or `free`. Where and while it's posted, it sets aside the *stricter*
   signs of lower precedence. All other signs apply together. [NOTES.md](NOTES.md) says why.
+- A TZ string needs its dates, as in `CET-1CEST,M3.5.0,M10.5.0/3`. Without them it's still accepted, and
+  the clocks change on the dates of the United States.
 - The signs stay in your memory, so to add a closure, add it to your array. `curb_Curb_problem` finds a
-  bad sign as you load it. Any number of threads may share a curb and a zone.
+  bad sign as you load it, though not one that lies off the curb, or whose dates miss all of its hours.
+  Any number of threads may share a curb and a zone.
 - Bad numbers come back as a `curb_Problem`. A `kind` that doesn't exist, or running out of memory,
   aborts the process unless you make the call inside `curb_TRY`.
 
@@ -80,7 +83,8 @@ For every call of `curb_Curb_check` that gives an answer:
 - A sign is posted at just the times that its dates, days, weeks, months and hours give, by the zone's
   clocks.
 - A permit lifts only the signs that name it, and showing more permits never shortens a stay.
-- A time limit counts exactly the seconds during which it's posted and not set aside.
+- At each point of the curb, a time limit counts exactly the seconds during which it's posted and not
+  set aside there.
 - The stretch fits the vehicle and allows longer, and asking again there gives the stay that it promised.
   No position that allows longer is nearer, and if there's any such position, a stretch is given.
 - Ties between signs, and between stretches, are broken as [NOTES.md](NOTES.md) says.

@@ -28,7 +28,8 @@ pub spec fn TimeZone.offset_at(self, now: Time) -> zone.OffsetSeconds {
 }
 
 // Reads the contents of a TZif file, such as those in a zoneinfo folder, or a POSIX TZ string such
-// as "PST8PDT,M3.2.0,M11.1.0".
+// as "PST8PDT,M3.2.0,M11.1.0". A string that has summer time but no dates for it, such as
+// "CET-1CEST", gets the dates of the United States.
 export fn TimeZone.new(definition: [u8]) -> TimeZone fails BadTimeZone {
   claim never panics
   claim terminates

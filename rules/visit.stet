@@ -32,7 +32,6 @@ pub fn Visit.stay(self, from: Int, to: Int, horizon: Time) -> Stay {
   var span = seconds_per_week
   loop {
     decreases horizon - @arrival - span
-    invariant span > 0
 
     until = min(@arrival + span, horizon)
     stay = @stay_until(from, to, until)

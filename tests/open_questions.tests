@@ -2,7 +2,7 @@
 // other way, change its test.
 
 import /curb { Curb, Query }
-import /rules/clock { TimeZone, max_time }
+import /rules/clock { max_time }
 import /rules/helpers { at, daily, utc }
 import /rules/schedule { Hours, Schedule, weekdays }
 import /rules/sign { Sign }
@@ -12,9 +12,9 @@ const ban = Sign { rule: :no_parking, from: 0, to: 8000 }
 const two_hours = Sign { ..ban, rule: :limit(120), lifted_by: [resident] }
 
 // 6 January 2027 is a Wednesday.
-fn leave_by(signs: [Sign], arrival: Str, permits: [Int] = [], zone: TimeZone = utc()) -> Int {
+fn leave_by(signs: [Sign], arrival: Str, permits: [Int] = []) -> Int {
   car = Query { position: 0, length: 450, permits, arrival: at(arrival), horizon: max_time }
-  Curb { length: 8000, signs }.check(zone, car).stay.departure
+  Curb { length: 8000, signs }.check(utc(), car).stay.departure
 }
 
 test "a limit that's ranked above street sweeping switches it off" {
@@ -41,12 +41,4 @@ test "a sign that can never apply is accepted" {
   closure =
     each(Sign { ..ban, schedule: weekdays_on_a_saturday }, Sign { ..ban, from: 8000, to: 9000 })
   expect leave_by([closure], "2027-01-09 09:00") == max_time
-}
-
-test "a TZ string with no dates gets those of the United States" {
-  signs = [Sign { ..ban, schedule: Schedule { hours: [daily(6, 8)] } }]
-  berlin = TimeZone.new("CET-1CEST,M3.5.0,M10.5.0/3")
-  expect leave_by(signs, "2027-03-15 00:00", zone: berlin) == at("2027-03-15 05:00")
-  expect leave_by(signs, "2027-03-15 00:00", zone: TimeZone.new("CET-1CEST"))
-    == at("2027-03-15 04:00")
 }

@@ -1,0 +1,42 @@
+// Which TZ strings make a zone, and what a driver is then told.
+
+import /curb { Curb, Query }
+import /rules/clock { BadTimeZone, TimeZone }
+import /rules/helpers { daily }
+import /rules/schedule { Schedule }
+import /rules/sign { Sign }
+
+const los_angeles: [u8] = embed "zones/los_angeles.tzif"
+
+// The curb has no parking from 6:00 to 8:00 every day.
+fn leave_by(definition: [u8], arrival: Int) -> Int {
+  ban = Sign { rule: :no_parking, from: 0, to: 8000, schedule: Schedule { hours: [daily(6, 8)] } }
+  car = Query { position: 0, length: 450, arrival, horizon: arrival + 30 * 86_400 }
+  Curb { length: 8000, signs: [ban] }.check(TimeZone.new(definition), car).stay.departure
+}
+
+test "a summer time with no dates is refused, even if its offset is given" {
+  definition = each("AEST-10AEDT", "CET-1CEST", "PST8PDT", "EST5EDT4", "<+1030>-10:30<+11>-11")
+  expect TimeZone.new(definition) fails BadTimeZone(_)
+}
+
+// Each of these arrives at 5:00 on 6 January 2027, by its own clocks.
+test "a zone that gives its dates, or has no summer time, sends a driver away as the ban starts" {
+  expect leave_by("AEST-10AEDT,M10.1.0,M4.1.0/3", 1_799_172_000) == 1_799_175_600
+  expect leave_by("JST-9", 1_799_179_200) == 1_799_182_800
+  expect leave_by("<+0545>-5:45", 1_799_190_900) == 1_799_194_500
+  expect leave_by("PST8PDT,M3.2.0,M11.1.0", 1_799_240_400) == 1_799_244_000
+  expect leave_by(los_angeles, 1_799_240_400) == 1_799_244_000
+}
+
+test "Berlin keeps winter time on 15 March, when the United States has already changed" {
+  half_past_seven = 1_805_092_200
+  expect leave_by("CET-1CEST,M3.5.0,M10.5.0/3", half_past_seven) == half_past_seven
+  expect leave_by("CET-1CEST,M3.5.0,M10.5.0/3", half_past_seven - 7200) == half_past_seven - 5400
+}
+
+// What starts with "TZif" is read as a file.
+test "a string that can't be read is refused as unreadable, whether or not it has dates" {
+  definition = each("CET-1CEST,", "CET-1CEST,M3.5.0", "Mars/Olympus", "CET-1CEST\n", "TZif2ABC")
+  expect TimeZone.new(definition) fails :unreadable
+}

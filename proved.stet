@@ -153,6 +153,13 @@ pub proof fn no_sign_is_blank(curb: Curb, index: Size) {
   }
 }
 
+// The clocks never change on a date that the city didn't give. Only a zone's file, which starts
+// with "TZif", or what follows a comma in a TZ string, can hold a date.
+pub proof fn no_date_is_guessed(definition: [u8], now: Time, later: Time) {
+  require not definition.starts_with("TZif"), not definition.has(',')
+  claim if TimeZone.new(definition) returns zone { zone.offset_at(now) == zone.offset_at(later) }
+}
+
 spec fn is_up(sign: Sign, zone: TimeZone, point: Int, now: Time) -> Bool {
   sign.from <= point < sign.to and calendar.is_posted(sign.schedule, now, zone.offset_at(now))
 }

@@ -9,7 +9,12 @@ export const max_time = 253_370_764_800
 
 pub type Time = Int where 0 <= it <= max_time
 
-pub type BadTimeZone = unreadable
+pub type BadTimeZone =
+  // It's neither a zone's file nor a TZ string that can be read.
+  | unreadable
+  // The TZ string names a summer time, but doesn't say when that starts and ends. Add the dates, as
+  // in "CET-1CEST,M3.5.0,M10.5.0/3", or pass the zone's file.
+  | no_summer_dates
 
 // A time during which the clocks aren't changed. It begins where the one before it ends.
 data Era { end: Time, offset: zone.OffsetSeconds }

@@ -1,7 +1,7 @@
 // Which TZ strings make a zone, and what a driver is then told.
 
 import /curb { Curb, Query }
-import /rules/clock { BadTimeZone, TimeZone }
+import /rules/clock { TimeZone, max_time }
 import /rules/helpers { daily }
 import /rules/schedule { Schedule }
 import /rules/sign { Sign }
@@ -17,7 +17,7 @@ fn leave_by(definition: [u8], arrival: Int) -> Int {
 
 test "a summer time with no dates is refused, even if its offset is given" {
   definition = each("AEST-10AEDT", "CET-1CEST", "PST8PDT", "EST5EDT4", "<+1030>-10:30<+11>-11")
-  expect TimeZone.new(definition) fails BadTimeZone(_)
+  expect TimeZone.new(definition) fails :no_summer_dates
 }
 
 // Each of these arrives at 5:00 on 6 January 2027, by its own clocks.
@@ -39,4 +39,40 @@ test "Berlin keeps winter time on 15 March, when the United States has already c
 test "a string that can't be read is refused as unreadable, whether or not it has dates" {
   definition = each("CET-1CEST,", "CET-1CEST,M3.5.0", "Mars/Olympus", "CET-1CEST\n", "TZif2ABC")
   expect TimeZone.new(definition) fails :unreadable
+}
+
+// A part of a TZ string is chosen from these by a drawn number.
+const names: List<Text> = ["CET", "est", "ChST", "<+0545>", "<-03>", "<UTC>", "<123>", "<--->"]
+const dates: List<Text> = [",M3.5.0,M10.5.0/3", ",M3.2.0,M11.1.0", ",J60/-1,300/26", ",0/0,J365/25"]
+
+type Form = hours | minutes | seconds
+type Sixty = Int where 0 <= it < 60
+type Hour = Int where 0 <= it <= 24
+data Offset { is_east: Bool, hours: Hour, minutes: Sixty, seconds: Sixty, form: Form }
+
+fn pick(choices: [Text], drawn: u8) -> Text { choices[Int(drawn) % choices.size] }
+
+fn Offset.written(self) -> Text {
+  hours = "{if @is_east { "-" } else { "" }}{@hours}"
+  match @form {
+    :hours => hours
+    :minutes => "{hours}:{@minutes.zero_pad(2)}"
+    :seconds => "{hours}:{@minutes.zero_pad(2)}:{@seconds.zero_pad(2)}"
+  }
+}
+
+test "however a zone is spelled, it needs dates just if it names a summer time" (
+  winter_name: u8,
+  winter_offset: Offset,
+  summer_name: u8,
+  summer_offset: Offset,
+  rule: u8,
+) {
+  winter = pick(names, winter_name) + winter_offset.written()
+  expect TimeZone.new(winter).reading(0).until == max_time
+
+  // The summer's offset may be left out, or be the same as the winter's.
+  summer = pick(names, summer_name) + each("", summer_offset.written(), winter_offset.written())
+  expect TimeZone.new(winter + summer) fails :no_summer_dates
+  expect TimeZone.new(winter + summer + pick(dates, rule)) succeeds
 }

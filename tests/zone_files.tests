@@ -33,6 +33,15 @@ test "a file gives its listed changes, and then its yearly rule" {
   expect city.reading(change).offset == -7 * 3600
 }
 
+// Many have no yearly rule, though their clocks used to change.
+test "every file in IANA's database is accepted" {
+  for name in tzdata.names() { expect TimeZone.new(file_of(name)) succeeds }
+}
+
+test "a file whose yearly rule has no dates is unreadable, so they aren't guessed there either" {
+  expect TimeZone.new(concat([los_angeles[..yearly_rule], "PST8PDT\n"])) fails :unreadable
+}
+
 test "a file that's cut short anywhere is refused" {
   file = each(copy los_angeles, file_of("Australia/Lord_Howe"), file_of("UTC"))
   for size in 0..file.size { expect TimeZone.new(file[..size]) fails :unreadable }

@@ -25,9 +25,6 @@
    or it lies wholly off the curb. So a Saturday closure that's entered with weekday hours, or in
    millimeters, warns nobody. But a refusal stops every answer for the block, and a city may fairly
    pass a whole street's signs with each block, or weekday hours for a short closure.
-7. **Should a TZ string be refused if it has summer time but no dates for it?** Here, as in glibc, it
-   gets the dates of the United States. That's right for "PST8PDT", which a refusal would break. But
-   "CET-1CEST" is then an hour off for up to four weeks a year, and "AEST-10AEDT" for most of it.
 
 ## Rules that must always hold
 
@@ -36,6 +33,8 @@
 3. My permit lifts only the restrictions that name it, and never shortens my stay.
 4. A time limit counts only the minutes during which it's in force.
 5. The stretch that I'm sent to fits my vehicle and allows longer, and no nearer one does.
+6. The library never guesses the dates on which my city's clocks change.
+7. A readable zone that gives its dates, or has no summer time, is accepted and keeps its own clocks.
 
 ## Other rules
 
@@ -49,4 +48,6 @@
 - If several things are wrong, a refusal blames the curb's length, then the first bad sign, then the
   vehicle, and then the times. Of a sign's flaws, it gives the first that `curb_Flaw` lists.
 - A zone's file that's cut short, or that counts leap seconds, is refused.
+- A zone's file with no yearly rule keeps its last offset for good. One whose yearly rule names a
+  summer time but gives no dates is refused as `unreadable`, and not with `no_summer_dates`.
 - A sign may reach past the ends of the curb. A vehicle may not.

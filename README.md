@@ -32,7 +32,7 @@ int main(void) {
   // Make the zone once. The contents of a zoneinfo file work too.
   const char *tz = "PST8PDT,M3.2.0,M11.1.0";
   curb_TimeZoneOrBadTimeZone zone = curb_TimeZone_new((curb_Bytes){(const uint8_t *)tz, strlen(tz)});
-  if (zone.kind != curb_TimeZoneOrBadTimeZone_ok) return 1;
+  if (zone.kind != curb_TimeZoneOrBadTimeZone_ok) return 1;  // zone.failed says what was wrong.
 
   curb_Hours daytime = {.days = curb_weekdays, .start = 8 * 60, .end = 18 * 60};
   curb_Sign two_hours = {.rule = {.kind = curb_Rule_limit, .limit = 120}, .from = 0, .to = 6000,
@@ -54,8 +54,10 @@ int main(void) {
   If there's none, nothing ends the stay before your `horizon`.
 - A sign is `no_parking`, a `limit` or `free`. Where and while it's posted, it sets aside the *stricter*
   signs of lower precedence. All other signs apply together. [NOTES.md](NOTES.md) says why.
-- A TZ string needs its dates, as in `CET-1CEST,M3.5.0,M10.5.0/3`. Without them it's still accepted, and
-  the clocks change on the dates of the United States.
+- A TZ string that names a summer time has to give its dates, as in `CET-1CEST,M3.5.0,M10.5.0/3`. One
+  that gives none, even `PST8PDT`, is refused with `curb_BadTimeZone_no_summer_dates`, so tell your
+  operator to add them. A zone with no summer time, such as `JST-9`, needs none. Anything that can't be
+  read, such as `CET-1CEST,M3.5.0`, is refused with `curb_BadTimeZone_unreadable`.
 - The signs stay in your memory, so to add a closure, add it to your array. `curb_Curb_problem` finds a
   bad sign as you load it, though not one that lies off the curb, or whose dates miss all of its hours.
   Any number of threads may share a curb and a zone.
@@ -94,8 +96,11 @@ For any input:
 - `curb_Curb_check` refuses exactly a bad curb, a vehicle that isn't on it, and times that are out of
   range or out of order. It and `curb_Curb_problem` name the first thing that's wrong, and for a sign,
   its index and a flaw that it has.
-- `curb_TimeZone_new` accepts exactly what Stet's zone library does, and keeps the offset that the
-  library gives for every second up to `curb_max_time`.
+- `curb_TimeZone_new` refuses as `unreadable` exactly what Stet's zone library refuses. It refuses with
+  `no_summer_dates` exactly the TZ strings that have no comma, and so no dates, but whose clocks that
+  library would change. It accepts the rest, and keeps the offset that the library gives for every
+  second up to `curb_max_time`.
+- If a TZ string with no comma is accepted, its clocks never change.
 - Given real `kind`s and enough memory, all three calls end and don't panic.
 
 The proofs stop at Stet's own libraries. They assume those libraries' claims, and take as given which
@@ -105,6 +110,9 @@ bytes are a zone, what its offsets are, and which date a day is.
 
 - That a zone's file is read correctly. A file for Los Angeles is passed from C, and the bans that come
   back are compared with the C library's clocks and calendar.
+- That the strings which get `no_summer_dates` are just those that name a summer time, by drawing them in
+  each spelling. And that the zone library guesses no dates elsewhere: a string with only some of its
+  dates is unreadable, and so is a file whose yearly rule has none.
 - That a file that's cut short is refused. Other damage may not be: the format has no checksum, so a
   changed byte can make another valid zone, and its answers would be wrong for your city.
 - That each constant, such as `curb_third_week`, is the bit that its name says.

@@ -33,12 +33,16 @@ pub spec fn TimeZone.offset_at(self, now: Time) -> zone.OffsetSeconds {
 }
 
 // Reads the contents of a TZif file, such as those in a zoneinfo folder, or a POSIX TZ string such
-// as "PST8PDT,M3.2.0,M11.1.0". A string that has summer time but no dates for it, such as
-// "CET-1CEST", gets the dates of the United States.
+// as "PST8PDT,M3.2.0,M11.1.0" or "JST-9". A string that names a summer time but gives no dates for
+// it, such as "CET-1CEST" or "PST8PDT", is refused with `no_summer_dates`.
 export fn TimeZone.new(definition: [u8]) -> TimeZone fails BadTimeZone {
   claim never panics
   claim terminates
-  claim succeeds == (zone.parse_tzif(definition) is not none)
+  claim match zone.parse_tzif(definition) {
+    none => fails :unreadable
+    some(given) => if lacks_dates(definition, given) { fails :no_summer_dates } else { succeeds }
+  }
+
   claim if succeeds and zone.parse_tzif(definition) is some(given) {
     every now: Time {
       result.offset_at(now) == given.offset_at(Moment.from_seconds(now)).seconds
@@ -46,6 +50,12 @@ export fn TimeZone.new(definition: [u8]) -> TimeZone fails BadTimeZone {
   }
 
   source = zone.parse_tzif(definition) else fail :unreadable
+
+  // The zone library gives such a string the dates of the United States, and doesn't say so.
+  if not can_hold_dates(definition) and source.next_change(Moment.epoch()) is not none {
+    fail :no_summer_dates
+  }
+
   var eras = List<Era>(), start: Time = 0
   while next_change(source, start) is some(end) {
     decreases max_time - start
@@ -62,6 +72,19 @@ export fn TimeZone.new(definition: [u8]) -> TimeZone fails BadTimeZone {
   }
 
   TimeZone { eras, last_offset: offset_in(source, start) }
+}
+
+// A file lists its dates, and a TZ string can only give them after a comma.
+fn can_hold_dates(definition: [u8]) -> Bool {
+  definition.starts_with("TZif") or definition.has(',')
+}
+
+// It's a TZ string with no comma, and yet the zone that's read from it has more than one kind of
+// time. A summer time counts even if its offset is the same as the winter's.
+pub spec fn lacks_dates(definition: [u8], given: zone.Zone) -> Bool {
+  not definition.starts_with("TZif") and not definition.has(',') and any later: Moment {
+    Moment.epoch() <= later and given.offset_at(later) != given.offset_at(Moment.epoch())
+  }
 }
 
 fn offset_in(source: zone.Zone, now: Time) -> zone.OffsetSeconds {

@@ -43,9 +43,15 @@ static void test_fields_left_zero(void) {
   EXPECT(banned.longer.is_some && banned.longer.value.position == 100);
 }
 
-static void test_bad_input(void) {
-  EXPECT(read_zone("Pacific Time").kind == curb_TimeZoneOrBadTimeZone_failed);
+static void test_bad_zone(void) {
+  curb_TimeZoneOrBadTimeZone made = read_zone("Pacific Time");
+  EXPECT(made.kind == curb_TimeZoneOrBadTimeZone_failed && made.failed == curb_BadTimeZone_unreadable);
 
+  made = read_zone("AEST-10AEDT");
+  EXPECT(made.kind == curb_TimeZoneOrBadTimeZone_failed && made.failed == curb_BadTimeZone_no_summer_dates);
+}
+
+static void test_bad_input(void) {
   curb_Sign signs[] = {two_hours(0, 500), two_hours(500, 1000)};
   curb_Curb curb = {.length = 1000, .signs = {signs, 2}};
   EXPECT(!curb_Curb_problem(&curb).is_some);
@@ -131,6 +137,7 @@ int main(void) {
   zone = made.ok;
 
   test_fields_left_zero();
+  test_bad_zone();
   test_bad_input();
   test_threads_share_a_curb_and_a_zone();
   test_long_curb(20, 4);

@@ -1,31 +1,5 @@
 # Notes
 
-## Open questions about the spec
-
-1. **What does precedence do?** SPEC.md doesn't say. Here a sign sets another aside, where and while
-   both are posted, if it has a higher precedence *and allows longer*. A stricter sign is just obeyed
-   as well. If it hid the signs below it, a permit for a loading zone would also lift the street
-   sweeping beneath. If it hid them only from those without its permit, a permit could shorten a
-   stay. The price is that a two-hour limit keeps counting beneath a 30-minute one. And a two-hour
-   limit that's ranked *above* street sweeping switches the sweeping off during its own hours, so a
-   resident who's let off the limit may then stay for good. Should some bans never be set aside?
-2. **Does a time limit start again each day?** Here it doesn't, since SPEC.md only says which minutes
-   count. Under "2 hours, 8 to 18", a car that arrives at 17:00 has to leave at 9:00. A city that
-   starts the count again would allow 10:00, so this errs on the side of no ticket.
-3. **How far ahead is "until when"?** Some stays never have to end, so the caller gives a horizon.
-   With `max_time`, such a stay can take 0.7 s or several times that (README.md). Should the library
-   refuse a horizon that's more than a few years off?
-4. **How much longer is "longer"?** Here, any amount. The answer says how long the stretch allows.
-5. **Is a limit counted for each point of the curb, or for the whole vehicle?** Here it's for each
-   point, and the first to run out ends the stay. They differ only if a limit is set aside under
-   different parts of a vehicle at different times. If that's 9 to 10 at the front and 10 to 11 at the
-   back, a car that arrives at 9:00 under "2 hours" is given 12:00. A warden who counts every minute
-   that any of the car is under the limit would ticket it at 11:00.
-6. **Should a sign that can never apply be refused?** Here it isn't, if its dates miss all of its hours
-   or it lies wholly off the curb. So a Saturday closure that's entered with weekday hours, or in
-   millimeters, warns nobody. But a refusal stops every answer for the block, and a city may fairly
-   pass a whole street's signs with each block, or weekday hours for a short closure.
-
 ## Rules that must always hold
 
 1. If I leave by the time that I'm given, my whole vehicle was legal for every minute of my stay.
@@ -38,6 +12,20 @@
 
 ## Other rules
 
+- A sign sets aside only the stricter signs of lower precedence, where and while both are posted. Any
+  ban can be set aside so, which is how a city puts two-hour bays in a daytime ban. All other signs
+  apply together, so a two-hour limit keeps counting beneath a 30-minute one. If a stricter sign hid
+  those below it, a permit for a loading zone would also lift the street sweeping beneath. If it hid
+  them only from those without its permit, a permit could shorten a stay.
+- A limit's count doesn't start again each day. Under "2 hours, 8 to 18", a car that arrives at 17:00
+  has to leave at 9:00.
+- The caller gives the horizon, and a far one isn't refused, up to `max_time`.
+- A stretch allows "longer" if it does so by any amount. The answer says how long it allows.
+- A limit is counted for each point of the curb, and the first to run out ends the stay. If it's set
+  aside from 9 to 10 under the front of a car and from 10 to 11 under the back, a car that arrives at
+  9:00 under "2 hours" is given 12:00.
+- A sign that can never apply is accepted, whether its dates miss all of its hours or it lies wholly
+  off the curb, since one such sign mustn't stop the answers for a whole block.
 - Hours are read from the city's clocks, and limits count real time. An hour that the clocks repeat
   is posted both times, and one that they skip isn't posted.
 - Hours that run past midnight belong to the day on which they start, and so to its week and month.

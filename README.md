@@ -54,6 +54,11 @@ int main(void) {
   If there's none, nothing ends the stay before your `horizon`.
 - A sign is `no_parking`, a `limit` or `free`. Where and while it's posted, it sets aside the *stricter*
   signs of lower precedence. All other signs apply together. [NOTES.md](NOTES.md) says why.
+- **Give street sweeping, closures and hydrants a higher precedence than every limit and holiday.** Any
+  ban can be set aside, and nothing warns you. A limit or a holiday that's ranked above one switches it
+  off, where and while it's posted. Drivers are then told that they may park in the sweeper's path, in
+  the closure or at the hydrant, and can be ticketed or towed. One whose permit lifts the limit may be
+  told that they never have to leave. Rank a limit above a ban only to make bays in that ban.
 - A TZ string that names a summer time has to give its dates, as in `CET-1CEST,M3.5.0,M10.5.0/3`. One
   that gives none, even `PST8PDT`, is refused with `curb_BadTimeZone_no_summer_dates`, so tell your
   operator to add them. A zone with no summer time, such as `JST-9`, needs none. Anything that can't be

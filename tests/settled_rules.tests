@@ -1,5 +1,4 @@
-// What the library answers today in cases that NOTES.md puts to the owner. If one is decided the
-// other way, change its test.
+// Rules that SPEC.md leaves open and the owner has settled, as NOTES.md gives them.
 
 import /curb { Curb, Query }
 import /rules/clock { max_time }
@@ -22,6 +21,29 @@ test "a limit that's ranked above street sweeping switches it off" {
   signs = [sweeping, Sign { ..two_hours, precedence: 1 }]
   expect leave_by(signs, "2027-01-06 09:00") == at("2027-01-06 11:00")
   expect leave_by(signs, "2027-01-06 09:00", [resident]) == max_time
+}
+
+test "a holiday that's ranked above a hydrant switches it off, and one below it doesn't" {
+  holiday = Sign { ..ban, rule: :free, schedule: Schedule { ends: at("2027-01-07 00:00") } }
+  arrival = "2027-01-06 09:00"
+  expect leave_by([ban, Sign { ..holiday, precedence: 1 }], arrival) == at("2027-01-07 00:00")
+  expect leave_by([Sign { ..ban, precedence: 1 }, holiday], arrival) == at(arrival)
+}
+
+test "a limit's count doesn't start again each day" {
+  daytime = Sign { ..two_hours, schedule: Schedule { hours: [daily(8, 18)] } }
+  expect leave_by([daytime], "2027-01-06 17:00") == at("2027-01-07 09:00")
+}
+
+test "the farthest horizon isn't refused" { expect leave_by([], "2027-01-06 09:00") == max_time }
+
+test "a stretch that allows one second longer is offered" {
+  noon = at("2027-01-06 12:00")
+  here = Sign { ..ban, to: 4000, schedule: Schedule { starts: noon } }
+  there = Sign { ..ban, from: 4000, schedule: Schedule { starts: noon + 1 } }
+  car = Query { position: 0, length: 450, arrival: noon - 3600, horizon: max_time }
+  answer = Curb { length: 8000, signs: [here, there] }.check(utc(), car)
+  expect answer.stay.departure == noon and answer.longer?.stay.departure == noon + 1
 }
 
 test "a limit is counted for each point, and not for the whole vehicle" {

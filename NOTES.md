@@ -9,6 +9,10 @@
 5. The stretch that I'm sent to fits my vehicle and allows longer, and no nearer one does.
 6. The library never guesses the dates on which my city's clocks change.
 7. A readable zone that gives its dates, or has no summer time, is accepted and keeps its own clocks.
+8. If I park where and when a search offers, the space isn't taken, and my whole vehicle is legal for
+   all the time that I asked for.
+9. I never wait or walk for nothing: no earlier start would do, no nearer position serves at that
+   start, and if anything serves, I'm offered it.
 
 ## Other rules
 
@@ -32,10 +36,16 @@
 - If several signs end a stay at the same time, the one with the highest precedence is named, and of
   those the first in the list.
 - Of two stretches that are equally near, the one that allows longer is given, and then the one
-  nearer the curb's start.
+  nearer the curb's start. A search chooses between two positions in the same way.
 - If several things are wrong, a refusal blames the curb's length, then the first bad sign, then the
-  vehicle, and then the times. Of a sign's flaws, it gives the first that `curb_Flaw` lists.
+  vehicle, and then the times. A search then blames the need, and then the first bad taken space. Of a
+  sign's flaws, it gives the first that `curb_Flaw` lists.
 - A zone's file that's cut short, or that counts leap seconds, is refused.
 - A zone's file with no yearly rule keeps its last offset for good. One whose yearly rule names a
   summer time but gives no dates is refused as `unreadable`, and not with `no_summer_dates`.
-- A sign may reach past the ends of the curb. A vehicle may not.
+- A sign or a taken space may reach past the ends of the curb. A vehicle may not.
+- A search may offer any second, whether or not it's on a sign. Under "2 hours, 8 to 18", three hours
+  are first to be had at 16:00. Limits count from that start, and not while the driver waits.
+- No permit lifts a taken space, and no sign sets one aside. A vehicle may touch one.
+- A taken space's time may be any from 0 to `max_time`. If it isn't after the arrival, the space is
+  free. A bad space is refused even if it's free already, or lies off the curb.

@@ -5,7 +5,8 @@ must only panic explicitly
 import time
 import zone { OffsetSeconds }
 import ./calendar
-import ./clock { Time, max_time }
+import ./clock { Time, TimeZone, max_time }
+import ./timeline { Span, Timeline }
 
 // The bits of `Hours.days`.
 export const monday: u8 = 1
@@ -78,6 +79,19 @@ pub fn Schedule.steady_until(self, now: Time, offset: OffsetSeconds) -> Int {
   }
 
   until
+}
+
+// Returns the seconds of a period during which the sign is posted.
+pub fn Schedule.timeline(self, city: TimeZone, period: Span) -> Timeline {
+  var posted = Timeline.new(), now = period.from
+  while now < period.to {
+    clocks = city.reading(now)
+    until = min(min(clocks.until, period.to), @steady_until(now, clocks.offset))
+    if @is_posted(now, clocks.offset) { posted.add(now, until) }
+    now = until
+  }
+
+  posted
 }
 
 // What the city's clocks show, in seconds since they showed the start of 1970.

@@ -1,4 +1,4 @@
-import ./helpers { at }
+import ./helpers { at, daily, pacific }
 
 fn is_on(hours: Hours, when: Str) -> Bool { Schedule { hours: [hours] }.is_posted(at(when), 0) }
 
@@ -75,4 +75,13 @@ test "a temporary sign is posted from when it goes up until it comes down" {
   schedule = Schedule { starts: 100, ends: 200 }
   expect [99, 100, 199, 200].map(now => schedule.is_posted(now, 0)) == [false, true, true, false]
   expect [99, 100, 199, 200].map(now => schedule.steady_until(now, 0)) == [100, 200, 200, max_time]
+}
+
+test "a timeline follows the clocks, runs over midnight, and stops at the ends of its period" {
+  period = Span { from: at("2027-03-13 12:00"), to: at("2027-03-15 06:00") }
+  expect Schedule { hours: [daily(22, 6)] }.timeline(pacific(), period).spans == [
+    Span { from: period.from, to: at("2027-03-13 14:00") },
+    Span { from: at("2027-03-14 06:00"), to: at("2027-03-14 13:00") },
+    Span { from: at("2027-03-15 05:00"), to: period.to },
+  ]
 }

@@ -40,7 +40,7 @@ pub fn Sign.allowance(self) -> Int? {
 }
 
 // Permits play no part in this, so that lifting one sign can't change what another asks.
-fn Sign.sets_aside(self, other: Sign) -> Bool {
+pub fn Sign.sets_aside(self, other: Sign) -> Bool {
   claim if law.is_sound(self) and law.is_sound(other) {
     result == (@precedence > other.precedence and law.allows_longer(self, other))
   }

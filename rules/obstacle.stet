@@ -22,6 +22,8 @@ pub data Search { visit: Visit, need: Seconds, taken: [Space], horizon: Time }
 // A vehicle that overlaps the curb from `from` up to `to` can't start its stay during `starts`.
 pub data Obstacle { from: Int, to: Int, starts: Span }
 
+pub fn Obstacle.overlaps(self, from: Int, to: Int) -> Bool { @from < to and from < @to }
+
 // Returns the obstacles from `from` up to `to`, as far as the signs that are posted during a period
 // show them. A start whose stay would outlast the period may have others.
 pub fn Search.obstacles(self, from: Int, to: Int, period: Span) -> List<Obstacle> {

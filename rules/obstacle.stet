@@ -19,6 +19,8 @@ pub data Space {
 // All that decides whether a stay can start. The visit's arrival is the first start that will do.
 pub data Search { visit: Visit, need: Seconds, taken: [Space], horizon: Time }
 
+pub fn Search.visit_from(self, start: Time) -> Visit { Visit { ..@visit, arrival: start } }
+
 // A vehicle that overlaps the curb from `from` up to `to` can't start its stay during `starts`.
 pub data Obstacle { from: Int, to: Int, starts: Span }
 

@@ -4,6 +4,7 @@ must only panic explicitly
 
 import ./clock { Time, max_time }
 import ./obstacle { Obstacle, Search }
+import ./stretch { Place, Spot, Stretch }
 import ./timeline { Span }
 
 // A month's horizon takes one round of the search.
@@ -49,4 +50,59 @@ fn first_opening(obstacles: [Obstacle], from: Int, to: Int, length: Int, earlies
   }
 
   best
+}
+
+// Returns the position nearest to the spot that serves at `start`, and the stretch around it.
+pub fn nearest_served(search: Search, spot: Spot, start: Time) -> Stretch? {
+  period = Span { from: start, to: start + search.need }
+  var obstacles = search.obstacles(0, spot.curb_length, period)
+  obstacles.retain(obstacle => obstacle.starts.from <= start < obstacle.starts.to)
+
+  visit = search.visit_from(start)
+  var best = place_behind(obstacles, spot)
+  if place_ahead(obstacles, spot) is some(ahead) and best != ahead {
+    if best is not some(behind) or spot.prefers(ahead, behind, visit, search.horizon) {
+      best = ahead
+    }
+  }
+
+  (try best).with_stay(visit, spot.length, search.horizon)
+}
+
+// Backs the vehicle up from the spot until it's clear of the obstacles.
+fn place_behind(obstacles: [Obstacle], spot: Spot) -> Place? {
+  var position = spot.position
+  while obstacles.first_where(each => each.overlaps(position, position + spot.length))
+      is some(obstacle) {
+    if obstacle.from < spot.length { return none }
+    position = obstacle.from - spot.length
+  }
+
+  place_around(obstacles, position, spot.curb_length)
+}
+
+// Moves the vehicle on from the spot until it's clear of the obstacles.
+fn place_ahead(obstacles: [Obstacle], spot: Spot) -> Place? {
+  var position = spot.position
+  while obstacles.first_where(each => each.overlaps(position, position + spot.length))
+      is some(obstacle) {
+    if obstacle.to > spot.curb_length - spot.length { return none }
+    position = obstacle.to
+  }
+
+  place_around(obstacles, position, spot.curb_length)
+}
+
+// No obstacle covers the position, so each is either behind it or ahead.
+fn place_around(obstacles: [Obstacle], position: Int, curb_length: Int) -> Place {
+  var from = 0, to = curb_length
+  for obstacle in obstacles {
+    if obstacle.to <= position {
+      from = max(from, obstacle.to)
+    } else {
+      to = min(to, obstacle.from)
+    }
+  }
+
+  Place { from, to, position }
 }

@@ -7,7 +7,8 @@ import ./law
 import ./visit { Stay, Visit }
 
 pub data Stretch {
-  // The vehicle may stay longer anywhere from here up to `to`, and the stretch reaches no further.
+  // The vehicle may stay longer, or for a search's need, anywhere from here up to `to`, and the
+  // stretch reaches no further.
   from: Int,
   to: Int,
   // The position in the stretch that's nearest to the one that was asked about.
@@ -22,7 +23,7 @@ pub data Spot { position: Int, length: Int, curb_length: Int }
 
 // A stretch whose stay hasn't been worked out. That can take far longer than finding the stretch
 // does, so it's only done for the one that's offered, and to break a tie.
-data Place { from: Int, to: Int, position: Int }
+pub data Place { from: Int, to: Int, position: Int }
 
 // Returns the nearest stretch in which the vehicle fits and may stay until at least `wanted`.
 pub fn nearest_stretch(visit: Visit, spot: Spot, wanted: Time, horizon: Time) -> Stretch? {
@@ -84,7 +85,7 @@ pub fn nearest_stretch(visit: Visit, spot: Spot, wanted: Time, horizon: Time) ->
   (try best).with_stay(visit, spot.length, horizon)
 }
 
-fn Place.with_stay(self, visit: Visit, length: Int, horizon: Time) -> Stretch {
+pub fn Place.with_stay(self, visit: Visit, length: Int, horizon: Time) -> Stretch {
   proved require visit.arrival <= horizon, every sign in visit.signs { law.is_sound(sign) }
   proved require length > 0, @position + length <= @to
 
@@ -119,7 +120,7 @@ fn Spot.distance_to(self, position: Int) -> Int {
   (position - @position).abs()
 }
 
-fn Spot.prefers(self, a: Place, b: Place, visit: Visit, horizon: Time) -> Bool {
+pub fn Spot.prefers(self, a: Place, b: Place, visit: Visit, horizon: Time) -> Bool {
   proved require visit.arrival <= horizon, every sign in visit.signs { law.is_sound(sign) }
   proved require 0 <= a.position <= a.to - @length, 0 <= b.position <= b.to - @length
 

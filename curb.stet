@@ -5,8 +5,11 @@ must only panic explicitly
 import ./rules/clock { Time, TimeZone, max_time }
 import ./rules/flaw { Flaw, find_flaw, is_first_flaw, is_flawless }
 import ./rules/law
+import ./rules/obstacle { Search, Space }
+import ./rules/search { first_start, nearest_served }
 import ./rules/sign { Sign }
 import ./rules/stretch { Spot, Stretch, nearest_stretch }
+import ./rules/timeline { Span }
 import ./rules/visit { Stay, Visit }
 
 // One side of a street, from 0 to `length` centimeters. Where it has no sign, anyone may park.
@@ -31,6 +34,16 @@ pub data Answer {
   longer: Stretch?,
 }
 
+// The earliest start at which any position serves. Of those that do, the stretch has the nearest to
+// the one that was wanted, and the stay there from that start.
+pub data Soonest { start: Time, stretch: Stretch }
+
+// The earliest start at which the wanted position serves, and the stay there from that start.
+pub data Here { start: Time, stay: Stay }
+
+// An offer is absent if nothing fits it before the horizon.
+pub data Offers { soonest: Soonest?, here: Here? }
+
 pub data BadSign { index: Size, flaw: Flaw }
 
 pub type Problem =
@@ -41,6 +54,11 @@ pub type Problem =
   | bad_vehicle
   // The arrival or the horizon isn't from 0 to `max_time`, or the horizon isn't after the arrival.
   | bad_times
+  // A search's need is under a minute, or longer than from the arrival to the horizon.
+  | bad_need
+  // The index of a taken space whose `to` isn't past its `from`, or whose `free_at` isn't from 0 to
+  // `max_time`.
+  | bad_space(Size)
 
 // Returns the first thing that's wrong with a curb. `check` refuses such a curb too, but this finds
 // it as it's loaded.
@@ -67,18 +85,53 @@ export fn Curb.check(self, zone: TimeZone, query: Query) -> Answer fails Problem
   claim if succeeds { is_right(result, self, zone, query) }
   claim if fails Problem(problem) { is_the_reason(problem, self, query) }
 
-  if @problem() is some(problem) { fail problem }
-  if query.length <= 0 or not 0 <= query.position <= @length - query.length { fail :bad_vehicle }
-  arrival = Time.of(query.arrival) else fail :bad_times
-  horizon = Time.of(query.horizon) else fail :bad_times
-  if horizon <= arrival { fail :bad_times }
-
+  Span { from: arrival, to: horizon } = @validate(query)
   visit = Visit { signs: @signs, zone, permits: query.permits, arrival }
   stay = visit.stay(query.position, query.position + query.length, horizon)
   if stay.departure == horizon { return Answer { stay, longer: none } }
 
   spot = Spot { position: query.position, length: query.length, curb_length: @length }
   Answer { stay, longer: nearest_stretch(visit, spot, stay.departure + 1, horizon) }
+}
+
+// Says when and where a vehicle can first park for `minutes` of real time, and when it first can at
+// the query's position. A position serves at a start if the vehicle overlaps no space that's taken
+// then, and `check` allows it that long from then. It keeps nothing, and the offers have nothing to
+// free.
+export fn Curb.search(self, zone: TimeZone, query: Query, minutes: Int, taken: [Space]) -> Offers
+    fails Problem {
+  Span { from: arrival, to: horizon } = @validate(query)
+  if not 1 <= minutes <= (horizon - arrival) / 60 { fail :bad_need }
+  if taken.find_where(space => not space.is_valid()) is some(index) { fail :bad_space(index) }
+
+  Query { position, length, permits, .. } = query
+  visit = Visit { signs: @signs, zone, permits, arrival }
+  search = Search { visit, need: minutes * 60, taken, horizon }
+  start = first_start(search, 0, @length, length, arrival)
+    else return Offers { soonest: none, here: none }
+  stretch = nearest_served(search, Spot { position, length, curb_length: @length }, start)
+    else panic("some position serves at the first start")
+  soonest = Soonest { start, stretch }
+  if stretch.position == position {
+    return Offers { soonest, here: Here { start, stay: stretch.stay } }
+  }
+
+  later = first_start(search, position, position + length, length, start)
+    else return Offers { soonest, here: none }
+  stay = search.visit_from(later).stay(position, position + length, horizon)
+  Offers { soonest, here: Here { start: later, stay } }
+}
+
+// Refuses a bad curb, vehicle or time, and otherwise returns the time from the arrival to the
+// horizon.
+fn Curb.validate(self, query: Query) -> Span fails Problem {
+  if @problem() is some(problem) { fail problem }
+  if query.length <= 0 or not 0 <= query.position <= @length - query.length { fail :bad_vehicle }
+  arrival = Time.of(query.arrival) else fail :bad_times
+  horizon = Time.of(query.horizon) else fail :bad_times
+  if horizon <= arrival { fail :bad_times }
+
+  Span { from: arrival, to: horizon }
 }
 
 pub spec fn is_well_made(curb: Curb) -> Bool {

@@ -16,6 +16,8 @@ pub data Space {
   free_at: Int? = none,
 }
 
+pub fn Space.is_valid(self) -> Bool { @from < @to and 0 <= (@free_at else 0) <= max_time }
+
 // All that decides whether a stay can start. The visit's arrival is the first start that will do.
 pub data Search { visit: Visit, need: Seconds, taken: [Space], horizon: Time }
 

@@ -5,9 +5,10 @@
 import random
 import time
 import zone
-import /curb { Answer, Curb, Query }
+import /curb { Answer, Curb, Here, Offers, Query, Soonest }
 import /rules/clock { TimeZone, max_time }
 import /rules/helpers { at }
+import /rules/obstacle { Space }
 import /rules/schedule { Hours, Schedule, weekdays }
 import /rules/sign { Rule, Sign }
 import /rules/stretch { Stretch }
@@ -371,4 +372,185 @@ test "the library agrees with the model second by second, as the clocks change" 
   }
 
   expect with_stretch >= 40 and with_odd_seconds >= 20
+}
+
+// ---- Searches ----
+
+// The search is defined by `check`, which the tests above compare with their model. So this model
+// asks `check` at every position, for one start after another.
+data Request { curb: Curb, city: read TimeZone, query: Query, minutes: Int, taken: [Space] }
+
+// Returns the stay at a position, if that serves at a start.
+fn Request.served(self, position: Int, start: Int) -> Stay? {
+  end = position + @query.length
+  leaves = start + @minutes * 60
+  if position < 0 or end > @curb.length or start < @query.arrival or leaves > @query.horizon {
+    return none
+  }
+
+  for space in @taken {
+    is_free = space.free_at is some(free_at) and start >= free_at
+    if not is_free and max(position, space.from) < min(end, space.to) { return none }
+  }
+
+  answer = @curb.check(@city, Query { ..@query, position, arrival: start }) catch _ {
+    panic("the query is sound")
+  }
+
+  if answer.stay.departure >= leaves { answer.stay } else { none }
+}
+
+fn Request.soonest_at(self, start: Int) -> Soonest? {
+  var options = List<Stretch>()
+  for position in 0..@curb.length {
+    stay = @served(position, start) else continue
+    var first = position, last = position
+    while @served(first - 1, start) is not none { first -= 1 }
+    while @served(last + 1, start) is not none { last += 1 }
+    options.push(Stretch { from: first, to: last + @query.length, position, stay })
+  }
+
+  stretch = try options.min_by(
+    each => ((each.position - @query.position).abs(), -each.stay.departure, each.position)
+  )
+  Soonest { start, stretch }
+}
+
+fn Request.model(self, starts: [Int]) -> Offers {
+  var soonest: Soonest? = none
+  for start in starts.sorted() {
+    if soonest is none { soonest = @soonest_at(start) }
+    if @served(@query.position, start) is some(stay) {
+      return Offers { soonest, here: Here { start, stay } }
+    }
+  }
+
+  Offers { soonest, here: none }
+}
+
+// How many searches had each kind of answer, to show that the streets test something.
+data Tally { waits: Int = 0, moves: Int = 0, later_here: Int = 0, nothing: Int = 0 }
+
+// The model tries a start every `grain` seconds, and each start that's offered, with the one
+// before.
+fn Tally.compare(edit self, request: Request, grain: Int) {
+  Request { curb, city, query, minutes, taken } = request
+  offers = curb.search(city, query, minutes, taken)
+  var starts = List<Int>()
+  for start in query.arrival..query.horizon by grain { starts.push(start) }
+  for offered in [offers.soonest?.start, offers.here?.start] {
+    if offered is some(start) { starts.extend([start - 1, start]) }
+  }
+
+  expect offers == request.model(starts)
+
+  @nothing += Int(offers.soonest is none)
+  soonest = offers.soonest else return
+  @waits += Int(soonest.start > query.arrival)
+  @moves += Int(soonest.stretch.position != query.position)
+  @later_here += Int(offers.here is some(here) and here.start > soonest.start)
+}
+
+fn Tally.has_each(self, count: Int) -> Bool {
+  [@waits, @moves, @later_here, @nothing].all(each => each >= count)
+}
+
+// Some are free before the arrival, and some after the horizon.
+fn some_spaces(edit rng: random.Rng, query: Query, grain: Int) -> List<Space> {
+  steps = (query.horizon - query.arrival) / grain
+  List.filled_by(rng.below(5), _ => {
+    from = rng.below(12) - 3
+    free_at = (query.arrival + grain * (rng.below(steps + 5) - 2)).clamp(0, max_time)
+    Space {
+      from,
+      to: from + 1 + rng.below(6),
+      free_at: if rng.below(4) > 0 { free_at } else { none },
+    }
+  })
+}
+
+test "a search agrees with trying every minute" {
+  set_time_limit(120s)
+  (definition, start) = settings[each(0..settings.size)]
+  city = TimeZone.new(definition)
+  today = at(start)
+  permits = [1, 2, 3]
+
+  var rng = random.new(u64(today)), tally = Tally {}
+  for _ in 0..150 {
+    lines = List.filled_by(rng.below(12), _ => [some_hours(edit rng), some_hours(edit rng)])
+    var signs = List<Sign>()
+    for hours in lines { signs.push(some_sign(edit rng, hours, permits, today)) }
+
+    arrival = today + 60 * some_minutes(edit rng, 900)
+    minutes = max(1, some_minutes(edit rng, 720) + rng.below(2))
+    query = some_query(
+      edit rng,
+      permits,
+      arrival,
+      arrival + 60 * (minutes + some_minutes(edit rng, 1440)),
+    )
+    taken = some_spaces(edit rng, query, 1800)
+    tally.compare(Request { curb: Curb { length: 9, signs }, city, query, minutes, taken }, 60)
+  }
+
+  expect tally.has_each(5)
+}
+
+test "a search agrees with trying every second, as the clocks change" {
+  set_time_limit(120s)
+  (definition, when) = changes[each(0..changes.size)]
+  city = TimeZone.new(definition)
+  clocks = zone.parse_posix(definition) else panic("no such zone")
+  change = at(when)
+  permits = [1, 2, 3]
+
+  var rng = random.new(u64(change)), tally = Tally {}
+  for _ in 0..300 {
+    lines = List.filled_by(1 + rng.below(11), _ => [
+      some_brief_hours(edit rng, clocks, change),
+      some_brief_hours(edit rng, clocks, change),
+    ])
+    var signs = List<Sign>()
+    for hours in lines {
+      signs.push(some_brief_sign(edit rng, hours, permits, change))
+    }
+
+    arrival = change - 240 + rng.below(300)
+    minutes = 1 + rng.below(6)
+    query = some_query(edit rng, permits, arrival, arrival + 60 * minutes + rng.below(400))
+    taken = some_spaces(edit rng, query, 1)
+    tally.compare(Request { curb: Curb { length: 9, signs }, city, query, minutes, taken }, 1)
+  }
+
+  expect tally.has_each(10)
+}
+
+test "a search for weeks agrees with trying every six hours, over several of its rounds" {
+  set_time_limit(120s)
+  (definition, start) = settings[each(0..settings.size)]
+  city = TimeZone.new(definition)
+  today = (at(start) - 7 * day).clamp(0, max_time - 160 * day)
+  permits = [1, 2, 3]
+
+  var rng = random.new(u64(today)), tally = Tally {}
+  for _ in 0..100 {
+    lines =
+      List.filled_by(1 + rng.below(6), _ => [some_long_hours(edit rng), some_long_hours(edit rng)])
+    var signs = List<Sign>()
+    for hours in lines {
+      signs.push(some_long_sign(edit rng, hours, permits, today + rng.below(60 * day)))
+    }
+
+    arrival = today + rng.below(7 * day)
+    minutes = 1 + rng.below(1440 * (1 + rng.below(50)))
+    query = some_query(edit rng, permits, arrival, arrival + 60 * minutes + rng.below(100 * day))
+    taken = some_spaces(edit rng, query, 1)
+    tally.compare(
+      Request { curb: Curb { length: 9, signs }, city, query, minutes, taken },
+      6 * 3600,
+    )
+  }
+
+  expect tally.has_each(3)
 }

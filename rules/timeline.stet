@@ -42,6 +42,7 @@ fn Timeline.run_at(self, now: Int, passed: Size) -> Run {
 
 pub fn Timeline.without(self, other: Timeline) -> Timeline {
   var rest = Timeline.new(), passed: Size = 0
+  rest.spans.reserve(@spans.size)
   for span in @spans {
     var now = span.from
     while now < span.to {

@@ -32,6 +32,10 @@ static curb_Answer ask(curb_Curb curb, curb_Query query) {
   return answer.ok;
 }
 
+static curb_OffersOrProblem search(curb_Curb curb, curb_Query query, int64_t minutes, curb_Space taken) {
+  return curb_Curb_search(&curb, &zone, &query, minutes, (curb_SpaceSlice){&taken, 1});
+}
+
 static void test_fields_left_zero(void) {
   curb_Answer open = ask((curb_Curb){.length = 1000}, car_at(0));
   EXPECT(open.stay.departure == nine_am + 30 * DAY && !open.stay.sign.is_some && !open.longer.is_some);
@@ -76,12 +80,31 @@ static void test_bad_input(void) {
   EXPECT(ask(curb, query).stay.departure == nine_am + 2 * HOUR);
 }
 
+static void test_bad_search(void) {
+  curb_Curb curb = {.length = 1000};
+  curb_OffersOrProblem offers = search(curb, car_at(0), 0, (curb_Space){0});
+  EXPECT(offers.kind == curb_OffersOrProblem_failed && offers.failed.kind == curb_Problem_bad_need);
+
+  offers = search(curb, car_at(0), 60, (curb_Space){0});
+  EXPECT(offers.kind == curb_OffersOrProblem_failed && offers.failed.kind == curb_Problem_bad_space);
+  EXPECT(offers.failed.bad_space == 0);
+
+  // The reasons that callers already know keep their numbers.
+  EXPECT(curb_Problem_bad_curb == 0 && curb_Problem_bad_sign == 1);
+  EXPECT(curb_Problem_bad_vehicle == 2 && curb_Problem_bad_times == 3);
+}
+
 static void *ask_repeatedly(void *curb) {
   for (int i = 0; i < 20000; i++) {
     curb_Query query = car_at(i % 500);
     query.arrival += i;
     curb_Answer answer = ask(*(const curb_Curb *)curb, query);
     EXPECT(answer.stay.departure == query.arrival + 2 * HOUR && answer.longer.value.position == 500);
+
+    curb_Space taken = {.from = 500, .to = 1000, .free_at = {true, query.arrival + 1}};
+    curb_OffersOrProblem offers = search(*(const curb_Curb *)curb, query, 180, taken);
+    EXPECT(offers.kind == curb_OffersOrProblem_ok && offers.ok.soonest.value.start == query.arrival + 1);
+    EXPECT(offers.ok.here.value.start == nine_am + 7 * HOUR);
   }
   return NULL;
 }
@@ -131,6 +154,18 @@ static void test_farthest_horizon(void) {
   EXPECT(answer.stay.departure == curb_max_time && !answer.stay.sign.is_some);
 }
 
+// Four days never fit under the limit, which only shows once every day to the horizon has been read.
+static void test_farthest_search(void) {
+  curb_Sign sign = two_hours(0, 450);
+  curb_Query query = car_at(0);
+  query.horizon = curb_max_time;
+  int64_t minutes[] = {4 * 24 * 60, (curb_max_time - nine_am) / 60};
+  for (int i = 0; i < 2; i++) {
+    curb_OffersOrProblem offers = search((curb_Curb){450, {&sign, 1}}, query, minutes[i], (curb_Space){450, 900, {0}});
+    EXPECT(offers.kind == curb_OffersOrProblem_ok && !offers.ok.soonest.is_some && !offers.ok.here.is_some);
+  }
+}
+
 int main(void) {
   curb_TimeZoneOrBadTimeZone made = read_zone("PST8PDT,M3.2.0,M11.1.0");
   EXPECT(made.kind == curb_TimeZoneOrBadTimeZone_ok);
@@ -139,11 +174,13 @@ int main(void) {
   test_fields_left_zero();
   test_bad_zone();
   test_bad_input();
+  test_bad_search();
   test_threads_share_a_curb_and_a_zone();
   test_long_curb(20, 4);
   test_long_curb(1000, 4);
   test_long_curb(10000, 4);
   test_long_curb(200, 200);
   test_farthest_horizon();
+  test_farthest_search();
   curb_drop_TimeZone(&zone);
 }

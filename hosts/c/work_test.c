@@ -1,5 +1,5 @@
-// Tests that an answer takes only the work that it needs. Each test compares the processor time of
-// two calls, so it doesn't depend on how fast or busy the machine is.
+// Tests that an answer takes only the work that it needs. Most tests compare the processor time of
+// two calls, so they don't depend on how fast or busy the machine is.
 #include <math.h>
 #include <string.h>
 #include <time.h>
@@ -155,6 +155,85 @@ static void test_time_after_the_answer_costs_little(void) {
   EXPECT(tried >= 100);
 }
 
+// ---- Searches ----
+
+// A search should take a few milliseconds at most. These take up to 2, so this leaves room for a slow machine.
+static const double search_seconds = 0.010;
+enum { SIGNS = 30, SPACES = 20, BLOCK = 8000 };
+
+typedef struct { curb_Offers offers; double seconds; } TimedSearch;
+
+static TimedSearch search(const Block *block, int64_t horizon, int64_t minutes, const curb_Space taken[SPACES]) {
+  curb_Curb curb = {.length = block->length, .signs = {block->signs, block->count}};
+  curb_Query query = {.position = BLOCK / 2, .length = 450, .arrival = nine_am, .horizon = horizon};
+  TimedSearch timed = {.seconds = INFINITY};
+  for (int round = 0; round < 3; round++) {
+    double start = processor_seconds();
+    curb_OffersOrProblem offers = curb_Curb_search(&curb, &zone, &query, minutes, (curb_SpaceSlice){taken, SPACES});
+    double spent = processor_seconds() - start;
+    EXPECT(offers.kind == curb_OffersOrProblem_ok);
+    if (spent < timed.seconds) timed = (TimedSearch){offers.ok, spent};
+  }
+  return timed;
+}
+
+// Each is free again within the month.
+static void take_spaces(curb_Space taken[SPACES]) {
+  for (int i = 0; i < SPACES; i++) {
+    int64_t from = below(BLOCK);
+    taken[i] = (curb_Space){from, from + 1 + below(450), {true, nine_am + below(30 * DAY)}};
+  }
+}
+
+// The signs overlap, and each has daily hours of its own, which are kept in `hours`.
+static Block some_crowded_block(curb_Hours hours[SIGNS]) {
+  Block block = {.length = BLOCK};
+  int margin = 1 + below(BLOCK / 2);
+  for (int i = 0; i < SIGNS; i++) {
+    int start = below(1440);
+    hours[i] = (curb_Hours){.days = curb_every_day, .start = start, .end = (start + 1 + below(600)) % 1440};
+    add(&block, (curb_Sign){.rule = some_rule(), .from = below(margin), .to = BLOCK - below(margin),
+                            .precedence = below(10), .schedule = {.hours = {&hours[i], 1}}});
+  }
+  return block;
+}
+
+static void test_a_month_is_searched_in_milliseconds(void) {
+  int unserved = 0;
+  for (int i = 0; i < 300; i++) {
+    curb_Hours hours[SIGNS];
+    curb_Space taken[SPACES];
+    Block block = some_crowded_block(hours);
+    take_spaces(taken);
+    TimedSearch timed = search(&block, nine_am + 30 * DAY, 1 + below(40 << below(11)), taken);
+    EXPECT(timed.seconds < search_seconds);
+    unserved += !timed.offers.soonest.is_some;
+  }
+  EXPECT(50 <= unserved && unserved <= 250);
+}
+
+// Every start of the month misses by just a minute, so trying one after another would be slow.
+static void test_near_misses_are_searched_in_milliseconds(void) {
+  Block block = {.length = BLOCK};
+  curb_Space taken[SPACES];
+  take_spaces(taken);
+  for (int i = 0; i < SIGNS; i++) {
+    add(&block, (curb_Sign){.rule = {.kind = curb_Rule_limit, .limit = 120}, .from = i * 100, .to = BLOCK - i * 100});
+  }
+
+  TimedSearch timed = search(&block, nine_am + 30 * DAY, 121, taken);
+  EXPECT(!timed.offers.soonest.is_some && timed.seconds < search_seconds);
+}
+
+static void test_time_after_the_offers_costs_little(void) {
+  Block block = block_of_bays(BLOCK / 1000);
+  curb_Space taken[SPACES];
+  take_spaces(taken);
+  TimedSearch near = search(&block, nine_am + 60 * DAY, 180, taken), far = search(&block, curb_max_time, 180, taken);
+  EXPECT(far.offers.here.is_some && far.offers.here.value.start == near.offers.here.value.start);
+  EXPECT(far.seconds < 10 * near.seconds);
+}
+
 int main(void) {
   const char *tz = "PST8PDT,M3.2.0,M11.1.0";
   curb_TimeZoneOrBadTimeZone made = curb_TimeZone_new((curb_Bytes){(const uint8_t *)tz, strlen(tz)});
@@ -164,5 +243,8 @@ int main(void) {
   test_two_hours_in_a_bay_with_the_farthest_horizon();
   test_bays_that_are_passed_cost_little();
   test_time_after_the_answer_costs_little();
+  test_a_month_is_searched_in_milliseconds();
+  test_near_misses_are_searched_in_milliseconds();
+  test_time_after_the_offers_costs_little();
   curb_drop_TimeZone(&zone);
 }

@@ -2,7 +2,8 @@
 
 A library for C that combines a curb's signs, permits and temporary closures. For a vehicle's position,
 length, permits and arrival, it gives the latest departure, the sign that forces it, and the nearest
-stretch that allows longer.
+stretch that allows longer. Given how long the driver needs and which spaces are taken, it also finds
+when and where they can first park.
 
 ## Build it, and try it
 
@@ -18,6 +19,17 @@ Longer from 12.00 to 80.00 m. At 12.00 m: until Wed 2027-01-06 11:00 (two-hour l
 
 That [small caller](hosts/c/parkhere.c) has a block with a loading zone, a two-hour limit, street
 sweeping, a moving-day closure and a holiday. Add `resident`, `commercial` or `mover` to show a permit.
+
+To search, give it the minutes that you need, and then any permits and taken spaces. A space may say
+when it's free again. The small caller's horizon is always 60 days after the arrival.
+
+```sh
+out/parkhere search 1000 450 '2027-01-06 09:00' 180 7500..8000 '6000..7500@2027-01-06 10:30:15'
+```
+```text
+Soonest: Wed 2027-01-06 10:30:15, from 60.00 to 75.00 m. At 60.00 m: until Tue 2027-01-19 06:00 (street sweeping)
+Here: Wed 2027-01-06 16:00, until Thu 2027-01-07 07:00 (loading zone)
+```
 
 ## Call it
 
@@ -42,16 +54,33 @@ int main(void) {
   int64_t now = 1799254800;  // A Wednesday, at 9:00.
   curb_Query car = {.position = 1000, .length = 450, .arrival = now, .horizon = now + 30 * 86400};
   curb_AnswerOrProblem answer = curb_Curb_check(&curb, &zone.ok, &car);
-  curb_drop_TimeZone(&zone.ok);
   if (answer.kind != curb_AnswerOrProblem_ok) return 1;  // answer.failed says what was wrong.
-
   printf("%ld minutes\n", (long)(answer.ok.stay.departure - now) / 60);  // 120 minutes
+
+  // Search for three hours, with the end of the curb taken for the next half hour.
+  curb_Space taken = {.from = 6000, .to = 8000, .free_at = {.is_some = true, .value = now + 1800}};
+  curb_OffersOrProblem offers = curb_Curb_search(&curb, &zone.ok, &car, 180, (curb_SpaceSlice){&taken, 1});
+  if (offers.kind != curb_OffersOrProblem_ok) return 1;  // offers.failed says what was wrong.
+  if (offers.ok.soonest.is_some) {
+    curb_Soonest soonest = offers.ok.soonest.value;  // In 30 minutes, at 6000
+    printf("In %ld minutes, at %ld\n", (long)(soonest.start - now) / 60, (long)soonest.stretch.position);
+  }
+  if (offers.ok.here.is_some) {  // Here in 420 minutes
+    printf("Here in %ld minutes\n", (long)(offers.ok.here.value.start - now) / 60);
+  }
+
+  curb_drop_TimeZone(&zone.ok);
 }
 ```
 
 - Positions are centimeters, and times are Unix seconds. A range includes its start and not its end.
 - If `stay.departure` is the arrival, the vehicle may not park. `stay.sign` is an index into your signs.
   If there's none, nothing ends the stay before your `horizon`.
+- In a search, a position *serves* at a start if the vehicle overlaps no space that's still taken then,
+  and `curb_Curb_check` from that start allows the whole need, by the horizon. `soonest` is the earliest
+  start at which any position serves, with the nearest that does and the stretch around it. `here` is the
+  earliest at which the query's own position does. Each has the stay from its start, and is absent if
+  nothing fits it.
 - A sign is `no_parking`, a `limit` or `free`. Where and while it's posted, it sets aside the *stricter*
   signs of lower precedence. All other signs apply together. [NOTES.md](NOTES.md) says why.
 - **Give street sweeping, closures and hydrants a higher precedence than every limit and holiday.** Any

@@ -1,5 +1,6 @@
-// A small caller, which answers one question about a made-up block in San Francisco.
+// A small caller, which answers one question, or makes one search, on a made-up block in San Francisco.
 #define _GNU_SOURCE
+#include <ctype.h>
 #include <errno.h>
 #include <stdio.h>
 #include <stdlib.h>
@@ -52,28 +53,42 @@ static const curb_Sign signs[] = {
 
 static const curb_Curb block = {.length = 8000, .signs = SLICE(signs)};
 
+static const char check_usage[] =
+  "usage: parkhere POSITION_CM LENGTH_CM 'YYYY-MM-DD HH:MM' [resident] [commercial] [mover]\n";
+static const char search_usage[] =
+  "usage: parkhere search POSITION_CM LENGTH_CM 'YYYY-MM-DD HH:MM[:SS]' MINUTES [resident] [commercial] [mover]\n"
+  "                       ['FROM_CM..TO_CM[@YYYY-MM-DD HH:MM[:SS]]']...\n";
+
+static bool is_search;
+
 static _Noreturn void refuse(const char *why) {
-  fprintf(stderr, "parkhere: %s\n", why);
-  fputs("usage: parkhere POSITION_CM LENGTH_CM 'YYYY-MM-DD HH:MM' [resident] [commercial] [mover]\n", stderr);
+  fprintf(stderr, "parkhere: %s\n%s", why, is_search ? search_usage : check_usage);
   exit(2);
 }
 
-static int64_t read_centimeters(const char *text) {
+static int64_t read_number(const char *text, const char *complaint) {
   char *end;
   errno = 0;
   int64_t number = strtoll(text, &end, 10);
-  if (errno || end == text || *end) refuse("a position or a length is a whole number");
+  if (errno || end == text || *end) refuse(complaint);
   return number;
+}
+
+static int64_t read_centimeters(const char *text) {
+  return read_number(text, "a position or a length is a whole number");
 }
 
 static int64_t read_local_time(const char *text) {
   struct tm given = {.tm_isdst = -1};
   const char *end = strptime(text, "%Y-%m-%d %H:%M", &given);
+  if (is_search && end && *end) end = strptime(end, ":%S", &given);
   if (!end || *end) refuse("can't read that time");
 
   struct tm found = given;
   time_t seconds = mktime(&found);
-  if (found.tm_mday != given.tm_mday || found.tm_hour != given.tm_hour) refuse("the clocks never show that time");
+  if (found.tm_mday != given.tm_mday || found.tm_hour != given.tm_hour || found.tm_sec != given.tm_sec) {
+    refuse("the clocks never show that time");
+  }
   return seconds;
 }
 
@@ -84,53 +99,129 @@ static int64_t read_permit(const char *name) {
   refuse("there's no such permit");
 }
 
+// Reads a taken space, such as "6000..8000" or "6000..8000@2027-01-06 10:30:15", cutting up the text.
+static curb_Space read_space(char *text) {
+  char *free_at = text, *from = strsep(&free_at, "@"), *dots = strstr(from, "..");
+  if (!dots) refuse("can't read that space");
+  *dots = '\0';
+
+  curb_Space space = {.from = read_centimeters(from), .to = read_centimeters(dots + 2)};
+  if (free_at) space.free_at = (curb_IntOrNone){true, read_local_time(free_at)};
+  return space;
+}
+
+// `words` are the position, the length and the arrival.
+static curb_Query read_query(char **words, curb_IntSlice permits) {
+  int64_t arrival = read_local_time(words[2]);
+  return (curb_Query){
+    .position = read_centimeters(words[0]),
+    .length = read_centimeters(words[1]),
+    .permits = permits,
+    .arrival = arrival,
+    .horizon = arrival + DAYS_AHEAD * 86400,
+  };
+}
+
+// A daemon would make this once, and keep it.
+static curb_TimeZone make_zone(void) {
+  curb_TimeZoneOrBadTimeZone zone = curb_TimeZone_new((curb_Bytes){(const uint8_t *)time_zone, strlen(time_zone)});
+  if (zone.kind != curb_TimeZoneOrBadTimeZone_ok) refuse("can't read the time zone");
+  return zone.ok;
+}
+
 static const char *describe(curb_Problem problem) {
+  static char text[96];
   switch (problem.kind) {
     case curb_Problem_bad_vehicle: return "the vehicle has to be on the block, from 0 to 8000";
     case curb_Problem_bad_times: return "that time is out of range";
+    case curb_Problem_bad_need:
+      snprintf(text, sizeof text, "the need has to be from a minute to %d days", DAYS_AHEAD);
+      return text;
+    case curb_Problem_bad_space:
+      snprintf(text, sizeof text, "taken space %ld is empty or backward, or its time is out of range",
+               (long)problem.bad_space + 1);
+      return text;
     default: return "the block's signs are wrong";
   }
 }
 
-static void print_stay(curb_Stay stay, int64_t arrival) {
-  char when[64];
-  time_t departure = stay.departure;
-  strftime(when, sizeof when, "%a %Y-%m-%d %H:%M", localtime(&departure));
-
-  if (!stay.sign.is_some) printf("until at least %s\n", when);
-  else if (stay.departure == arrival) printf("no parking (%s)\n", sign_names[stay.sign.value]);
-  else printf("until %s (%s)\n", when, sign_names[stay.sign.value]);
+// Shows the seconds only if there are any. The text lasts until the next call.
+static const char *show_time(time_t seconds) {
+  static char text[64];
+  const struct tm *local = localtime(&seconds);
+  strftime(text, sizeof text, local->tm_sec ? "%a %Y-%m-%d %H:%M:%S" : "%a %Y-%m-%d %H:%M", local);
+  return text;
 }
 
-int main(int argc, char **argv) {
-  if (argc < 4) refuse("too few arguments");
-  setenv("TZ", time_zone, 1);  // This is only for reading and printing times here.
+static void print_stay(curb_Stay stay, int64_t arrival) {
+  if (!stay.sign.is_some) printf("until at least %s\n", show_time(stay.departure));
+  else if (stay.departure == arrival) printf("no parking (%s)\n", sign_names[stay.sign.value]);
+  else printf("until %s (%s)\n", show_time(stay.departure), sign_names[stay.sign.value]);
+}
 
-  int64_t permits[argc];
-  for (int i = 4; i < argc; i++) permits[i - 4] = read_permit(argv[i]);
-  int64_t arrival = read_local_time(argv[3]);
-  curb_Query query = {
-    .position = read_centimeters(argv[1]),
-    .length = read_centimeters(argv[2]),
-    .permits = {permits, (size_t)argc - 4},
-    .arrival = arrival,
-    .horizon = arrival + DAYS_AHEAD * 86400,
-  };
+static void print_stretch(curb_Stretch stretch, int64_t arrival) {
+  printf("from %.2f to %.2f m. At %.2f m: ", stretch.from / 100.0, stretch.to / 100.0, stretch.position / 100.0);
+  print_stay(stretch.stay, arrival);
+}
 
-  // A daemon would make this once, and keep it.
-  curb_TimeZoneOrBadTimeZone zone = curb_TimeZone_new((curb_Bytes){(const uint8_t *)time_zone, strlen(time_zone)});
-  if (zone.kind != curb_TimeZoneOrBadTimeZone_ok) refuse("can't read the time zone");
-  curb_AnswerOrProblem answer = curb_Curb_check(&block, &zone.ok, &query);
-  curb_drop_TimeZone(&zone.ok);
+static void check(int count, char **words) {
+  if (count < 3) refuse("too few arguments");
+  int64_t permits[count];
+  for (int i = 3; i < count; i++) permits[i - 3] = read_permit(words[i]);
+  curb_Query query = read_query(words, (curb_IntSlice){permits, (size_t)count - 3});
+
+  curb_TimeZone zone = make_zone();
+  curb_AnswerOrProblem answer = curb_Curb_check(&block, &zone, &query);
+  curb_drop_TimeZone(&zone);
   if (answer.kind != curb_AnswerOrProblem_ok) refuse(describe(answer.failed));
 
   printf("Here: ");
-  print_stay(answer.ok.stay, arrival);
+  print_stay(answer.ok.stay, query.arrival);
   if (answer.ok.longer.is_some) {
-    curb_Stretch longer = answer.ok.longer.value;
-    printf("Longer from %.2f to %.2f m. At %.2f m: ", longer.from / 100.0, longer.to / 100.0, longer.position / 100.0);
-    print_stay(longer.stay, arrival);
+    printf("Longer ");
+    print_stretch(answer.ok.longer.value, query.arrival);
   } else {
     puts("Nowhere on this block allows longer.");
   }
+}
+
+static void search(int count, char **words) {
+  if (count < 4) refuse("too few arguments");
+  int64_t permits[count];
+  curb_Space taken[count];
+  size_t permit_count = 0, taken_count = 0;
+  for (int i = 4; i < count; i++) {
+    if (isalpha((unsigned char)words[i][0])) permits[permit_count++] = read_permit(words[i]);
+    else taken[taken_count++] = read_space(words[i]);
+  }
+  curb_Query query = read_query(words, (curb_IntSlice){permits, permit_count});
+  int64_t minutes = read_number(words[3], "the need is a whole number of minutes");
+
+  curb_TimeZone zone = make_zone();
+  curb_OffersOrProblem offers = curb_Curb_search(&block, &zone, &query, minutes, (curb_SpaceSlice){taken, taken_count});
+  curb_drop_TimeZone(&zone);
+  if (offers.kind != curb_OffersOrProblem_ok) refuse(describe(offers.failed));
+
+  if (offers.ok.soonest.is_some) {
+    curb_Soonest soonest = offers.ok.soonest.value;
+    printf("Soonest: %s, ", show_time(soonest.start));
+    print_stretch(soonest.stretch, soonest.start);
+  } else {
+    printf("Soonest: nothing in the next %d days\n", DAYS_AHEAD);
+  }
+
+  if (offers.ok.here.is_some) {
+    curb_Here here = offers.ok.here.value;
+    printf("Here: %s, ", show_time(here.start));
+    print_stay(here.stay, here.start);
+  } else {
+    printf("Here: nothing in the next %d days\n", DAYS_AHEAD);
+  }
+}
+
+int main(int argc, char **argv) {
+  setenv("TZ", time_zone, 1);  // This is only for reading and printing times here.
+  is_search = argc > 1 && strcmp(argv[1], "search") == 0;
+  if (is_search) search(argc - 2, argv + 2);
+  else check(argc - 1, argv + 1);
 }

@@ -25,3 +25,21 @@ ask 7000 450 '2027-03-13 12:00'
 ask 7700 450 '2027-01-06 09:00'
 ask 2000 450 '2027-03-14 02:30'
 ask 2000 450 '2027-01-06 09:00' mayor
+
+# Searches, with spaces that are taken for good or until a given second.
+ask search 1000 450 '2027-01-06 09:00' 180
+ask search 1000 450 '2027-01-06 09:00' 120
+ask search 1000 450 '2027-01-06 09:00' 180 6950..7500 5900..6500
+ask search 1000 450 '2027-01-06 09:00' 180 '6000..8000@2027-01-06 10:30:15'
+ask search 1000 450 '2027-01-06 09:00' 180 6000..8000 resident
+ask search 3500 450 '2027-01-06 09:00' 1020 6000..8000
+ask search 1000 450 '2027-01-06 09:00:30' 120 '-500..9000@2027-01-06 09:00'
+
+# One offer, and neither.
+ask search 5775 450 '2027-01-06 09:00' 60 5775..6225
+ask search 7000 450 '2027-01-06 09:00' 28800
+
+ask search 1000 450 '2027-01-06 09:00' 0
+ask search 1000 450 '2027-01-06 09:00' 180 0..500 900..900
+ask search 1000 450 '2027-01-06 09:00' 180 0-500
+ask search 1000 450 '2027-01-06 09:00:61' 180

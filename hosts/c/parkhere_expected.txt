@@ -34,3 +34,50 @@ exit 2
 parkhere: there's no such permit
 usage: parkhere POSITION_CM LENGTH_CM 'YYYY-MM-DD HH:MM' [resident] [commercial] [mover]
 exit 2
+> search 1000 450 2027-01-06 09:00 180
+Soonest: Wed 2027-01-06 09:00, from 60.00 to 80.00 m. At 60.00 m: until Tue 2027-01-19 06:00 (street sweeping)
+Here: Wed 2027-01-06 16:00, until Thu 2027-01-07 07:00 (loading zone)
+> search 1000 450 2027-01-06 09:00 120
+Soonest: Wed 2027-01-06 09:00, from 12.00 to 80.00 m. At 12.00 m: until Wed 2027-01-06 11:00 (two-hour limit)
+Here: Wed 2027-01-06 13:00, until Wed 2027-01-06 15:00 (two-hour limit)
+> search 1000 450 2027-01-06 09:00 180 6950..7500 5900..6500
+Soonest: Wed 2027-01-06 09:00, from 65.00 to 69.50 m. At 65.00 m: until Tue 2027-01-19 06:00 (street sweeping)
+Here: Wed 2027-01-06 16:00, until Thu 2027-01-07 07:00 (loading zone)
+> search 1000 450 2027-01-06 09:00 180 6000..8000@2027-01-06 10:30:15
+Soonest: Wed 2027-01-06 10:30:15, from 60.00 to 80.00 m. At 60.00 m: until Tue 2027-01-19 06:00 (street sweeping)
+Here: Wed 2027-01-06 16:00, until Thu 2027-01-07 07:00 (loading zone)
+> search 1000 450 2027-01-06 09:00 180 6000..8000 resident
+Soonest: Wed 2027-01-06 09:00, from 12.00 to 60.00 m. At 12.00 m: until Tue 2027-01-19 06:00 (street sweeping)
+Here: Wed 2027-01-06 13:00, until Thu 2027-01-07 07:00 (loading zone)
+> search 3500 450 2027-01-06 09:00 1020 6000..8000
+Soonest: Fri 2027-01-08 16:00, from 12.00 to 30.00 m. At 25.50 m: until Mon 2027-01-11 08:00 (two-hour limit)
+Here: Sat 2027-01-09 17:00, until Mon 2027-01-11 10:00 (two-hour limit)
+> search 1000 450 2027-01-06 09:00:30 120 -500..9000@2027-01-06 09:00
+Soonest: Wed 2027-01-06 09:00:30, from 12.00 to 80.00 m. At 12.00 m: until Wed 2027-01-06 11:00:30 (two-hour limit)
+Here: Wed 2027-01-06 13:00, until Wed 2027-01-06 15:00 (two-hour limit)
+> search 5775 450 2027-01-06 09:00 60 5775..6225
+Soonest: Wed 2027-01-06 09:00, from 62.25 to 80.00 m. At 62.25 m: until Tue 2027-01-19 06:00 (street sweeping)
+Here: nothing in the next 60 days
+> search 7000 450 2027-01-06 09:00 28800
+Soonest: nothing in the next 60 days
+Here: nothing in the next 60 days
+> search 1000 450 2027-01-06 09:00 0
+parkhere: the need has to be from a minute to 60 days
+usage: parkhere search POSITION_CM LENGTH_CM 'YYYY-MM-DD HH:MM[:SS]' MINUTES [resident] [commercial] [mover]
+                       ['FROM_CM..TO_CM[@YYYY-MM-DD HH:MM[:SS]]']...
+exit 2
+> search 1000 450 2027-01-06 09:00 180 0..500 900..900
+parkhere: taken space 2 is empty or backward, or its time is out of range
+usage: parkhere search POSITION_CM LENGTH_CM 'YYYY-MM-DD HH:MM[:SS]' MINUTES [resident] [commercial] [mover]
+                       ['FROM_CM..TO_CM[@YYYY-MM-DD HH:MM[:SS]]']...
+exit 2
+> search 1000 450 2027-01-06 09:00 180 0-500
+parkhere: can't read that space
+usage: parkhere search POSITION_CM LENGTH_CM 'YYYY-MM-DD HH:MM[:SS]' MINUTES [resident] [commercial] [mover]
+                       ['FROM_CM..TO_CM[@YYYY-MM-DD HH:MM[:SS]]']...
+exit 2
+> search 1000 450 2027-01-06 09:00:61 180
+parkhere: the clocks never show that time
+usage: parkhere search POSITION_CM LENGTH_CM 'YYYY-MM-DD HH:MM[:SS]' MINUTES [resident] [commercial] [mover]
+                       ['FROM_CM..TO_CM[@YYYY-MM-DD HH:MM[:SS]]']...
+exit 2

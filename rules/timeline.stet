@@ -7,8 +7,29 @@ import ./clock { Time, max_time }
 // The seconds from `from` up to `to`.
 pub data Span { from: Time, to: Time }
 
-// The spans are in order, and none is empty.
 pub type Timeline { pub readonly spans: List<Span> }
+  // No span is empty, and they're in order.
+  claim every span in @spans { span.from < span.to }
+  claim every i in 0..@spans.size {
+    every j in i + 1..@spans.size { @spans[i].to <= @spans[j].from }
+  }
+
+pub spec fn Timeline.has(self, now: Int) -> Bool {
+  any span in @spans { span.from <= now < span.to }
+}
+
+pub spec fn Timeline.ends_by(self, now: Int) -> Bool {
+  every span in @spans { span.to <= now }
+}
+
+// Counts its seconds from `from` up to `to`.
+pub spec fn Timeline.count(self, from: Int, to: Int) -> Int {
+  claim 0 <= result <= max(0, to - from)
+  decreases max(0, to - from)
+
+  if to <= from { return 0 }
+  @count(from, to - 1) + Int(@has(to - 1))
+}
 
 // A length of time, in seconds.
 pub type Seconds = Int where 0 <= it <= max_time
@@ -17,6 +38,10 @@ pub fn Timeline.new() -> Timeline { Timeline { spans: [] } }
 
 // Adds the seconds from `from` up to `to`, if there are any. They come after all the others.
 pub fn Timeline.add(edit self, from: Time, to: Time) {
+  proved require @ends_by(from)
+  claim @ends_by(max(from, to))
+  claim every now: Time { @has(now) == ((old self).has(now) or from <= now < to) }
+
   if to <= from { return }
   if edit @spans.last() is some(last) and last.to == from {
     last.to = to
@@ -29,23 +54,46 @@ pub fn Timeline.add(edit self, from: Time, to: Time) {
 // spans have ended by that second.
 data Run { is_on: Bool, until: Int, passed: Size }
 
+spec fn Timeline.has_passed(self, passed: Size, now: Int) -> Bool {
+  passed <= @spans.size and every index in 0..passed { @spans[index].to <= now }
+}
+
 // `passed` comes from the run of an earlier second, so that a walk looks at each span once.
 fn Timeline.run_at(self, now: Int, passed: Size) -> Run {
+  proved require now <= 2 * max_time, @has_passed(passed, now)
+  claim now < result.until <= 2 * max_time + 1
+  claim every later in now..result.until { @has(later) == result.is_on }
+  claim @has_passed(result.passed, now)
+
   for index in passed..@spans.size {
+    invariant every done in 0..index { @spans[done].to <= now }
+
     span = @spans[index]
     if now < span.from { return Run { is_on: false, until: span.from, passed: index } }
     if now < span.to { return Run { is_on: true, until: span.to, passed: index } }
   }
 
-  Run { is_on: false, until: 2 * max_time, passed: @spans.size }
+  Run { is_on: false, until: 2 * max_time + 1, passed: @spans.size }
 }
 
 pub fn Timeline.without(self, other: Timeline) -> Timeline {
+  claim every now: Time { result.has(now) == (@has(now) and not other.has(now)) }
+
   var rest = Timeline.new(), passed: Size = 0
   rest.spans.reserve(@spans.size)
-  for span in @spans {
+  for index, span in @spans {
+    spec done = if index == 0 { 0 } else { @spans[index - 1].to }
+
+    invariant rest.ends_by(done)
+    invariant other.has_passed(passed, done)
+    invariant every t: Time { rest.has(t) == (t < done and @has(t) and not other.has(t)) }
+
     var now = span.from
     while now < span.to {
+      invariant span.from <= now <= span.to and rest.ends_by(now)
+      invariant other.has_passed(passed, now)
+      invariant every t: Time { rest.has(t) == (t < now and @has(t) and not other.has(t)) }
+
       run = other.run_at(now, passed)
       until = min(run.until, span.to)
       if not run.is_on { rest.add(now, until) }
@@ -59,12 +107,28 @@ pub fn Timeline.without(self, other: Timeline) -> Timeline {
 
 // Returns the starts from which the next `length` seconds hold more than `allowance` of these.
 pub fn Timeline.starts_over(self, allowance: Seconds, length: Seconds) -> Timeline {
+  claim every start: Time {
+    result.has(start) == (@count(start, start + length) > allowance)
+  }
+
   // This slides a window along, from where it's still empty. While neither of its ends meets the
   // edge of a span, its count goes up by one each second, or down by one, or stays.
   var starts = Timeline.new(), start = -length, count = 0
-  var back = @run_at(start, 0), front = @run_at(0, 0)
+  var back_passed: Size = 0, front_passed: Size = 0
+  proof @count_over_run(start, 0, false)
   while start < max_time {
+    decreases max_time - start
+    invariant -length <= start <= max_time and count == @count(start, start + length)
+    invariant @has_passed(back_passed, start) and @has_passed(front_passed, start + length)
+    invariant starts.ends_by(max(start, 0))
+    invariant every t: Time {
+      starts.has(t) == (t < start and @count(t, t + length) > allowance)
+    }
+
+    back = @run_at(start, back_passed)
+    front = @run_at(start + length, front_passed)
     next = min(min(back.until, front.until - length), max_time)
+    proof @slide(start, next, length, back.is_on, front.is_on)
     var from = start, to = next
     if front.is_on == back.is_on {
       if count <= allowance { to = start }
@@ -76,11 +140,48 @@ pub fn Timeline.starts_over(self, allowance: Seconds, length: Seconds) -> Timeli
       count -= next - start
     }
 
+    prove every t in start..next { (@count(t, t + length) > allowance) == (from <= t < to) }
     if max(from, 0) < to { starts.add(max(from, 0), to) }
     start = next
-    back = @run_at(start, back.passed)
-    front = @run_at(start + length, front.passed)
+    back_passed = back.passed
+    front_passed = front.passed
   }
 
+  proof @count_over_run(max_time, max_time + length, false)
   starts
+}
+
+// ---- Lemmas ----
+
+proof fn Timeline.count_over_run(self, from: Int, to: Int, is_on: Bool) {
+  require from <= to, every now in from..to { @has(now) == is_on }
+  claim @count(from, to) == if is_on { to - from } else { 0 }
+  decreases to - from
+
+  if from < to { @count_over_run(from, to - 1, is_on) }
+}
+
+proof fn Timeline.count_splits(self, from: Int, middle: Int, to: Int) {
+  require from <= middle <= to
+  claim @count(from, to) == @count(from, middle) + @count(middle, to)
+  decreases to - middle
+
+  if middle < to { @count_splits(from, middle, to - 1) }
+}
+
+// A window's count gains what its front passes, and loses what its back does.
+proof fn Timeline.slide(self, start: Int, end: Int, length: Seconds, back: Bool, front: Bool) {
+  require every now in start..end { @has(now) == back }
+  require every now in start + length..end + length { @has(now) == front }
+  claim every later in start..=end {
+    @count(later, later + length)
+      == @count(start, start + length)
+        + (if front { later - start } else { 0 })
+        - (if back { later - start } else { 0 })
+  } by {
+    @count_splits(start, later, later + length)
+    @count_splits(start, start + length, later + length)
+    @count_over_run(start, later, back)
+    @count_over_run(start + length, later + length, front)
+  }
 }

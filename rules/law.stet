@@ -3,6 +3,7 @@
 
 import ./calendar
 import ./clock { Time, TimeZone, max_time }
+import ./obstacle { Search, Space }
 import ./sign { Sign }
 import ./stretch { Stretch }
 import ./visit { Stay, Visit }
@@ -160,6 +161,29 @@ pub spec fn wins_a_tie(
 pub spec fn is_sound(sign: Sign) -> Bool {
   (if sign.rule is :limit(minutes) { minutes > 0 })
     and every hours in sign.schedule.hours { calendar.are_in_range(hours) }
+}
+
+// ---- Searches ----
+
+pub spec fn is_taken(spaces: [Space], point: Int, now: Int) -> Bool {
+  any space in spaces {
+    space.from <= point < space.to and (if space.free_at is some(free_at) { now < free_at })
+  }
+}
+
+// The point isn't taken at `start`, and a vehicle that arrives then may stay until `departure`.
+pub spec fn is_open_until(search: Search, point: Int, start: Time, departure: Time) -> Bool {
+  not is_taken(search.taken, point, start)
+    and is_legal_at(Visit { ..search.visit, arrival: start }, point, departure)
+}
+
+// Any other search is refused before it begins.
+pub spec fn is_sound_search(search: Search) -> Bool {
+  search.need > 0
+    and (every sign in search.visit.signs { is_sound(sign) })
+    and every space in search.taken {
+      space.from < space.to and if space.free_at is some(free_at) { 0 <= free_at <= max_time }
+    }
 }
 
 // ---- Lemmas ----

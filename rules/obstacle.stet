@@ -2,7 +2,8 @@
 
 must only panic explicitly
 
-import ./clock { Time, max_time }
+import ./clock { Time, TimeZone, max_time }
+import ./law
 import ./sign { Sign }
 import ./timeline { Seconds, Span, Timeline }
 import ./visit { Visit }
@@ -24,15 +25,37 @@ pub data Search { visit: Visit, need: Seconds, taken: [Space], horizon: Time }
 pub fn Search.visit_from(self, start: Time) -> Visit { Visit { ..@visit, arrival: start } }
 
 // A vehicle that overlaps the curb from `from` up to `to` can't start its stay during `starts`.
-pub data Obstacle { from: Int, to: Int, starts: Span }
+pub data Obstacle { from: Int, to: Int, starts: Span } where from < to
 
 pub fn Obstacle.overlaps(self, from: Int, to: Int) -> Bool { @from < to and from < @to }
+
+pub spec fn Obstacle.blocks(self, point: Int, start: Int) -> Bool {
+  @from <= point < @to and @starts.from <= start < @starts.to
+}
+
+pub spec fn is_blocked(obstacles: [Obstacle], point: Int, start: Int) -> Bool {
+  any obstacle in obstacles { obstacle.blocks(point, start) }
+}
 
 // Returns the obstacles from `from` up to `to`, as far as the signs that are posted during a period
 // show them. A start whose stay would outlast the period may have others.
 pub fn Search.obstacles(self, from: Int, to: Int, period: Span) -> List<Obstacle> {
+  proved require law.is_sound_search(self)
+  claim every point in from..to {
+    every start in period.from..max_time {
+      is_blocked(result, point, start)
+        == not law.is_open_until(self, point, start, min(start + @need, period.to))
+    }
+  }
+
   var obstacles = List<Obstacle>()
-  for space in @taken {
+  for index, space in @taken {
+    invariant every point in from..to {
+      every start in period.from..max_time {
+        is_blocked(obstacles, point, start) == law.is_taken(@taken[..index], point, start)
+      }
+    }
+
     starts = Span { from: 0, to: space.free_at else max_time }
     obstacles.push(Obstacle { from: space.from, to: space.to, starts })
   }
@@ -44,22 +67,130 @@ pub fn Search.obstacles(self, from: Int, to: Int, period: Span) -> List<Obstacle
   })
 
   for index, sign in @visit.signs {
-    allowance = sign.allowance() else continue
-    if allowance >= @need or sign.is_lifted(@visit.permits) { continue }
-
-    var point = max(from, sign.from)
-    end = min(to, sign.to)
-    while point < end {
-      piece = piece_at(@visit.signs, posted, index, point, end)
-      for starts in piece.in_force.starts_over(allowance, @need).spans {
-        obstacles.push(Obstacle { from: point, to: piece.to, starts })
+    invariant every point in from..to {
+      every start in period.from..max_time {
+        is_blocked(obstacles, point, start)
+          == (law.is_taken(@taken, point, start)
+            or any done in 0..index { @is_broken(@visit.signs[done], point, start, period) })
       }
-
-      point = piece.to
     }
+
+    @add_sign(
+      edit obstacles,
+      index,
+      posted,
+      max(from, sign.from),
+      min(to, sign.to),
+      proof_only(period),
+    )
   }
 
   obstacles
+}
+
+// A stay from `start` breaks the sign before the period is over.
+spec fn Search.is_broken(self, sign: Sign, point: Int, start: Time, period: Span) -> Bool {
+  law.breaks(Visit { ..@visit, arrival: start }, sign, point, min(start + @need, period.to))
+}
+
+// `posted` has a timeline for each sign, which is right for those that reach between `from` and
+// `to`.
+spec fn are_posted(posted: [Timeline], visit: Visit, from: Int, to: Int, period: Span) -> Bool {
+  posted.size == visit.signs.size and every index, sign in visit.signs {
+    if from < to and sign.from < to and from < sign.to {
+      every now: Time {
+        posted[index].has(now)
+          == (period.from <= now < period.to and law.is_posted(sign, visit.zone, now))
+      }
+    }
+  }
+}
+
+// Adds the obstacles that a sign makes from `from` up to `to`, all of which it covers.
+fn Search.add_sign(
+  self,
+  edit obstacles: List<Obstacle>,
+  index: Size,
+  posted: [Timeline],
+  from: Int,
+  to: Int,
+  period: ProofOnly<Span>,
+) {
+  proved require law.is_sound_search(self), are_posted(posted, @visit, from, to, period)
+  proved require index < @visit.signs.size,
+    @visit.signs[index].from <= from,
+    to <= @visit.signs[index].to
+  claim every point: Int {
+    every start in period.from..max_time {
+      is_blocked(obstacles, point, start)
+        == (is_blocked(old obstacles, point, start)
+          or (from <= point < to and @is_broken(@visit.signs[index], point, start, period)))
+    }
+  }
+
+  sign = @visit.signs[index]
+  allowance = sign.allowance() else return
+  if allowance >= @need or sign.is_lifted(@visit.permits) { return }
+
+  var edge = from
+  while edge < to {
+    decreases to - edge
+    invariant from <= edge and (edge <= to or edge == from)
+    invariant every point: Int {
+      every start in period.from..max_time {
+        is_blocked(obstacles, point, start)
+          == (is_blocked(old obstacles, point, start)
+            or (from <= point < edge and @is_broken(sign, point, start, period)))
+      }
+    }
+
+    piece = piece_at(@visit.signs, posted, index, edge, to)
+    too_long = piece.in_force.starts_over(allowance, @need)
+    prove every point in edge..piece.to {
+      every start in period.from..max_time {
+        too_long.has(start) == @is_broken(sign, point, start, period)
+      }
+    } by {
+      in_force_by_law(piece.in_force, @visit, posted, index, point, period)
+      counts_by_law(
+        piece.in_force,
+        sign,
+        law.signs_at(@visit.signs, point),
+        @visit.zone,
+        period,
+        start,
+        start + @need,
+      )
+    }
+
+    block(edit obstacles, edge, piece.to, too_long)
+    edge = piece.to
+  }
+}
+
+// Adds obstacles that block the curb from `from` up to `to` at each of the starts.
+fn block(edit obstacles: List<Obstacle>, from: Int, to: Int, starts: Timeline) {
+  proved require from < to
+  claim every point: Int {
+    every start: Time {
+      is_blocked(obstacles, point, start)
+        == (is_blocked(old obstacles, point, start) or (from <= point < to and starts.has(start)))
+    }
+  }
+
+  for index, span in starts.spans {
+    invariant every point: Int {
+      every start: Time {
+        is_blocked(obstacles, point, start)
+          == (is_blocked(old obstacles, point, start)
+            or (from <= point < to and any done in 0..index {
+              starts.spans[done].from <= start < starts.spans[done].to
+            }))
+      }
+    }
+
+    obstacles.push(Obstacle { from, to, starts: span })
+  }
 }
 
 // When a sign is in force at a point, which is the same from there up to `to`.
@@ -67,8 +198,17 @@ data Piece { to: Int, in_force: Timeline }
 
 // `posted` has a timeline for each sign.
 fn piece_at(signs: [Sign], posted: [Timeline], index: Size, point: Int, end: Int) -> Piece {
+  proved require index < signs.size, posted.size == signs.size, point < end
+  claim point < result.to <= end
+  claim every other in point..result.to {
+    is_left(result.in_force, signs, posted, index, other, signs.size)
+  }
+
   var to = end, in_force = posted[index]
   for at, other in signs {
+    invariant point < to <= end
+    invariant every later in point..to { is_left(in_force, signs, posted, index, later, at) }
+
     if other.to <= point or not other.sets_aside(signs[index]) { continue }
     if point < other.from {
       to = min(to, other.from)
@@ -79,4 +219,65 @@ fn piece_at(signs: [Sign], posted: [Timeline], index: Size, point: Int, end: Int
   }
 
   Piece { to, in_force }
+}
+
+// `left` is when the sign at `index` is posted, and none of the first `count` sets it aside at the
+// point.
+spec fn is_left(
+  left: Timeline,
+  signs: [Sign],
+  posted: [Timeline],
+  index: Size,
+  point: Int,
+  count: Size,
+) -> Bool {
+  index < signs.size and count <= signs.size and posted.size == signs.size and every now: Time {
+    left.has(now)
+      == (posted[index].has(now) and not any at in 0..count {
+        signs[at].covers(point) and signs[at].sets_aside(signs[index]) and posted[at].has(now)
+      })
+  }
+}
+
+// ---- Lemmas ----
+
+proof fn in_force_by_law(
+  left: Timeline,
+  visit: Visit,
+  posted: [Timeline],
+  index: Size,
+  point: Int,
+  period: Span,
+) {
+  require every sign in visit.signs { law.is_sound(sign) }
+  require is_left(left, visit.signs, posted, index, point, visit.signs.size)
+  require visit.signs[index].covers(point), are_posted(posted, visit, point, point + 1, period)
+  claim every now: Time {
+    left.has(now)
+      == (period.from <= now < period.to
+        and law.is_in_force(visit.signs[index], law.signs_at(visit.signs, point), visit.zone, now))
+  }
+}
+
+proof fn counts_by_law(
+  in_force: Timeline,
+  sign: Sign,
+  neighbors: [Sign],
+  zone: TimeZone,
+  period: Span,
+  start: Time,
+  end: Int,
+) {
+  require period.from <= start <= end
+  require every now: Time {
+    in_force.has(now)
+      == (period.from <= now < period.to and law.is_in_force(sign, neighbors, zone, now))
+  }
+
+  claim in_force.count(start, end) == law.counted(sign, neighbors, zone, start, min(end, period.to))
+  decreases end - start
+
+  if start < end {
+    counts_by_law(in_force, sign, neighbors, zone, period, start, end - 1)
+  }
 }

@@ -177,6 +177,20 @@ pub spec fn is_open_until(search: Search, point: Int, start: Time, departure: Ti
     and is_legal_at(Visit { ..search.visit, arrival: start }, point, departure)
 }
 
+// A vehicle may stand over this point for the whole need from `start`, which ends by the horizon.
+pub spec fn is_open(search: Search, point: Int, start: Time) -> Bool {
+  start + search.need <= search.horizon and is_open_until(search, point, start, start + search.need)
+}
+
+pub spec fn serves(search: Search, from: Int, to: Int, start: Time) -> Bool {
+  every point in from..to { is_open(search, point, start) }
+}
+
+// A vehicle of this length is served somewhere from `from` up to `to`.
+pub spec fn serves_somewhere(search: Search, from: Int, to: Int, length: Int, start: Time) -> Bool {
+  any position in from..=to - length { serves(search, position, position + length, start) }
+}
+
 // Any other search is refused before it begins.
 pub spec fn is_sound_search(search: Search) -> Bool {
   search.need > 0

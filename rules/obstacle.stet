@@ -37,16 +37,28 @@ pub spec fn is_blocked(obstacles: [Obstacle], point: Int, start: Int) -> Bool {
   any obstacle in obstacles { obstacle.blocks(point, start) }
 }
 
+// They block just the starts at which a point is taken, or has to be left both before the need is
+// met and before the period is over.
+pub spec fn Search.has_obstacles(
+  self,
+  obstacles: [Obstacle],
+  from: Int,
+  to: Int,
+  period: Span,
+) -> Bool {
+  every point in from..to {
+    every start in period.from..max_time {
+      is_blocked(obstacles, point, start)
+        == not law.is_open_until(self, point, start, min(start + @need, period.to))
+    }
+  }
+}
+
 // Returns the obstacles from `from` up to `to`, as far as the signs that are posted during a period
 // show them. A start whose stay would outlast the period may have others.
 pub fn Search.obstacles(self, from: Int, to: Int, period: Span) -> List<Obstacle> {
   proved require law.is_sound_search(self)
-  claim every point in from..to {
-    every start in period.from..max_time {
-      is_blocked(result, point, start)
-        == not law.is_open_until(self, point, start, min(start + @need, period.to))
-    }
-  }
+  claim @has_obstacles(result, from, to, period)
 
   var obstacles = List<Obstacle>()
   for index, space in @taken {

@@ -3,7 +3,8 @@
 must only panic explicitly
 
 import ./clock { Time, max_time }
-import ./obstacle { Obstacle, Search }
+import ./law
+import ./obstacle { Obstacle, Search, is_blocked }
 import ./stretch { Place, Spot, Stretch }
 import ./timeline { Span }
 
@@ -13,14 +14,56 @@ const first_round = 32 * 86_400
 // Returns the earliest start, from `earliest` on, at which a vehicle is served somewhere from
 // `from` up to `to`.
 pub fn first_start(search: Search, from: Int, to: Int, length: Int, earliest: Time) -> Time? {
+  proved require law.is_sound_search(search), 0 <= from, 0 < length <= to - from
+  claim if result is some(start) {
+    earliest <= start
+      and start + search.need <= search.horizon
+      and law.serves_somewhere(search, from, to, length, start)
+  }
+
+  claim every sooner in earliest..(result else max_time + 1) {
+    not law.serves_somewhere(search, from, to, length, sooner)
+  }
+
   // Each round reads the signs for a period, and skips the starts that they rule out. So the time
   // after the answer costs little, and only a long legal stay takes much memory.
   var start = earliest, span = first_round
   while start + search.need <= search.horizon {
+    decreases (max_time - start, 4 * max_time - span)
+    invariant earliest <= start <= max_time
+    invariant first_round <= span <= 4 * max_time
+    invariant span <= 2 * max_time or start + search.need > search.horizon
+    invariant every sooner in earliest..start {
+      not law.serves_somewhere(search, from, to, length, sooner)
+    }
+
     period = Span { from: start, to: min(start + span, search.horizon) }
     var obstacles = search.obstacles(from, to, period)
+    spec unsorted = obstacles
     obstacles.sort_by_int(obstacle => obstacle.starts.from)
+    prove search.has_obstacles(obstacles, from, to, period) by {
+      prove every point in from..to {
+        every now in period.from..max_time {
+          is_blocked(obstacles, point, now) == is_blocked(unsorted, point, now)
+        }
+      }
+    }
+
     start = first_opening(obstacles, from, to, length, start)
+    prove every now in period.from..=min(start, max_time - 1) {
+      every position in from..=to - length {
+        (if law.serves(search, position, position + length, now) {
+          is_clear(obstacles, position, position + length, now)
+        })
+          and (if now + search.need <= period.to
+              and is_clear(obstacles, position, position + length, now) {
+                law.serves(search, position, position + length, now)
+              })
+      }
+    } by {
+      clear_by_law(obstacles, search, period, position, position + length, now)
+    }
+
     if start + search.need <= period.to { return start }
 
     // The period ended too soon to show whether that start serves.
@@ -33,11 +76,45 @@ pub fn first_start(search: Search, from: Int, to: Int, length: Int, earliest: Ti
 // Returns the first start at which a vehicle is clear of the obstacles somewhere from `from` up to
 // `to`, or else `max_time`. The obstacles are in the order in which they begin.
 fn first_opening(obstacles: [Obstacle], from: Int, to: Int, length: Int, earliest: Time) -> Time {
+  proved require 0 <= from, 0 < length <= to - from
+  proved require every i in 0..obstacles.size {
+    every j in i..obstacles.size { obstacles[i].starts.from <= obstacles[j].starts.from }
+  }
+
+  claim earliest <= result
+  claim result == max_time or any position in from..=to - length {
+    is_clear(obstacles, position, position + length, result)
+  }
+
+  claim every position in from..=to - length {
+    every sooner in earliest..result {
+      not is_clear(obstacles, position, position + length, sooner)
+    }
+  }
+
   var best: Time = max_time, position = from
   while position <= to - length {
+    decreases to - position
+    invariant from <= position <= to and earliest <= best
+    invariant best == max_time
+      or any other in from..=to - length { is_clear(obstacles, other, other + length, best) }
+    invariant every passed in from..position {
+      every sooner in earliest..best { not is_clear(obstacles, passed, passed + length, sooner) }
+    }
+
     // Moving on can't help until the vehicle is past one of the obstacles that it waited for.
     var start = earliest, next = to
-    for obstacle in obstacles {
+    for index, obstacle in obstacles {
+      invariant earliest <= start and position < next <= to
+      invariant every done in 0..index {
+        obstacles[done].starts.to <= start
+          or not obstacles[done].overlaps(position, position + length)
+      }
+
+      invariant every other in position..next {
+        every sooner in earliest..start { not is_clear(obstacles, other, other + length, sooner) }
+      }
+
       if start < obstacle.starts.from { break }
       if start < obstacle.starts.to and obstacle.overlaps(position, position + length) {
         start = obstacle.starts.to
@@ -45,11 +122,21 @@ fn first_opening(obstacles: [Obstacle], from: Int, to: Int, length: Int, earlies
       }
     }
 
+    prove is_clear(obstacles, position, position + length, start)
     best = min(best, start)
     position = next
   }
 
   best
+}
+
+// No obstacle stops a vehicle that reaches from `from` up to `to` from starting then.
+spec fn is_clear(obstacles: [Obstacle], from: Int, to: Int, start: Int) -> Bool {
+  every obstacle in obstacles {
+    not (obstacle.from < to
+      and from < obstacle.to
+      and obstacle.starts.from <= start < obstacle.starts.to)
+  }
 }
 
 // Returns the position nearest to the spot that serves at `start`, and the stretch around it.
@@ -105,4 +192,40 @@ fn place_around(obstacles: [Obstacle], position: Int, curb_length: Int) -> Place
   }
 
   Place { from, to, position }
+}
+
+// ---- Lemmas ----
+
+// Where a vehicle is served it's clear, and if its stay ends within the period, only there.
+proof fn clear_by_law(
+  obstacles: [Obstacle],
+  search: Search,
+  period: Span,
+  from: Int,
+  to: Int,
+  start: Time,
+) {
+  require search.has_obstacles(obstacles, from, to, period), from < to
+  require period.from <= start < max_time, period.to <= search.horizon
+  claim if law.serves(search, from, to, start) { is_clear(obstacles, from, to, start) }
+  claim if start + search.need <= period.to and is_clear(obstacles, from, to, start) {
+    law.serves(search, from, to, start)
+  }
+
+  if law.serves(search, from, to, start) {
+    prove every point in from..to { not is_blocked(obstacles, point, start) } by {
+      law.leaving_early_is_legal(
+        search.visit_from(start),
+        point,
+        min(start + search.need, period.to),
+        start + search.need,
+      )
+    }
+
+    prove every obstacle in obstacles {
+      not obstacle.blocks(max(from, obstacle.from), start) or to <= obstacle.from
+    } by {
+      prove not is_blocked(obstacles, max(from, obstacle.from), start) or to <= obstacle.from
+    }
+  }
 }

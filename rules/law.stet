@@ -191,6 +191,45 @@ pub spec fn serves_somewhere(search: Search, from: Int, to: Int, length: Int, st
   any position in from..=to - length { serves(search, position, position + length, start) }
 }
 
+// The stretch is on the curb, and is all of a run that serves at `start`. A vehicle fits at its
+// position, and the stay that it gives is the right one for that position and start.
+pub spec fn is_served_stretch(
+  search: Search,
+  stretch: Stretch,
+  length: Int,
+  curb_length: Int,
+  start: Time,
+) -> Bool {
+  Stretch { from, to, position, stay } = stretch
+  0 <= from <= position
+    and position + length <= to <= curb_length
+    and serves(search, from, to, start)
+    and (from == 0 or not is_open(search, from - 1, start))
+    and (to == curb_length or not is_open(search, to, start))
+    and start + search.need <= stay.departure
+    and is_the_stay_at(Visit { ..search.visit, arrival: start }, stretch, length, search.horizon)
+}
+
+// If any position serves at `start`, there's an offer. None that serves is nearer to `asked`, or as
+// near and deserves to win the tie.
+pub spec fn is_nearest_served(
+  search: Search,
+  offer: Stretch?,
+  asked: Int,
+  length: Int,
+  curb_length: Int,
+  start: Time,
+) -> Bool {
+  visit = Visit { ..search.visit, arrival: start }
+  every other in 0..=curb_length - length {
+    if serves(search, other, other + length, start) {
+      is_as_near(offer, asked, other)
+        and offer is some(stretch)
+        and wins_a_tie(visit, stretch, length, asked, other, search.horizon)
+    }
+  }
+}
+
 // Any other search is refused before it begins.
 pub spec fn is_sound_search(search: Search) -> Bool {
   search.need > 0

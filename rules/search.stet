@@ -141,13 +141,42 @@ spec fn is_clear(obstacles: [Obstacle], from: Int, to: Int, start: Int) -> Bool 
 
 // Returns the position nearest to the spot that serves at `start`, and the stretch around it.
 pub fn nearest_served(search: Search, spot: Spot, start: Time) -> Stretch? {
+  proved require law.is_sound_search(search), start + search.need <= search.horizon
+  claim if result is some(found) {
+    law.is_served_stretch(search, found, spot.length, spot.curb_length, start)
+  }
+
+  claim law.is_nearest_served(search, result, spot.position, spot.length, spot.curb_length, start)
+
   period = Span { from: start, to: start + search.need }
   var obstacles = search.obstacles(0, spot.curb_length, period)
+  spec all = obstacles
   obstacles.retain(obstacle => obstacle.starts.from <= start < obstacle.starts.to)
+  prove every point in 0..spot.curb_length {
+    is_gap(obstacles, point, point + 1) == law.is_open(search, point, start)
+  } by {
+    prove is_gap(obstacles, point, point + 1) == not is_blocked(all, point, start)
+  }
+
+  prove every other in 0..=spot.curb_length - spot.length {
+    if law.serves(search, other, other + spot.length, start) {
+      is_gap(obstacles, other, other + spot.length)
+    }
+  } by {
+    clear_by_law(all, search, period, other, other + spot.length, start)
+  }
 
   visit = search.visit_from(start)
   var best = place_behind(obstacles, spot)
+  proof if best is some(behind) { place_by_law(obstacles, search, behind, spot, start) }
   if place_ahead(obstacles, spot) is some(ahead) and best != ahead {
+    proof place_by_law(obstacles, search, ahead, spot, start)
+    spec so_far = best.map(behind => behind.with_stay(visit, spot.length, search.horizon))
+    spec next = ahead.with_stay(visit, spot.length, search.horizon)
+    proof if best is not some(behind) or behind.position < ahead.position {
+      law.longer_wins_a_tie(visit, so_far, next, spot.length, spot.position, search.horizon)
+    }
+
     if best is not some(behind) or spot.prefers(ahead, behind, visit, search.horizon) {
       best = ahead
     }
@@ -156,34 +185,89 @@ pub fn nearest_served(search: Search, spot: Spot, start: Time) -> Stretch? {
   (try best).with_stay(visit, spot.length, search.horizon)
 }
 
+spec fn is_gap(obstacles: [Obstacle], from: Int, to: Int) -> Bool {
+  every obstacle in obstacles { obstacle.to <= from or to <= obstacle.from }
+}
+
+// The vehicle fits at the place's position, and the place is all of the gap there.
+spec fn is_whole_gap(obstacles: [Obstacle], place: Place, spot: Spot) -> Bool {
+  Place { from, to, position } = place
+  0 <= from <= position
+    and position + spot.length <= to <= spot.curb_length
+    and is_gap(obstacles, from, to)
+    and (from == 0 or not is_gap(obstacles, from - 1, from))
+    and (to == spot.curb_length or not is_gap(obstacles, to, to + 1))
+}
+
 // Backs the vehicle up from the spot until it's clear of the obstacles.
 fn place_behind(obstacles: [Obstacle], spot: Spot) -> Place? {
+  claim if result is some(place) {
+    place.position <= spot.position and is_whole_gap(obstacles, place, spot)
+  }
+
+  claim every other in 0..=spot.position {
+    if is_gap(obstacles, other, other + spot.length) {
+      result is some(place) and other <= place.position
+    }
+  }
+
   var position = spot.position
   while obstacles.first_where(each => each.overlaps(position, position + spot.length))
       is some(obstacle) {
+    decreases position
+    invariant 0 <= position <= spot.position
+    invariant every passed in position + 1..=spot.position {
+      not is_gap(obstacles, passed, passed + spot.length)
+    }
+
     if obstacle.from < spot.length { return none }
     position = obstacle.from - spot.length
   }
 
-  place_around(obstacles, position, spot.curb_length)
+  place_around(obstacles, position, spot)
 }
 
 // Moves the vehicle on from the spot until it's clear of the obstacles.
 fn place_ahead(obstacles: [Obstacle], spot: Spot) -> Place? {
+  claim if result is some(place) {
+    spot.position <= place.position and is_whole_gap(obstacles, place, spot)
+  }
+
+  claim every other in spot.position..=spot.curb_length - spot.length {
+    if is_gap(obstacles, other, other + spot.length) {
+      result is some(place) and place.position <= other
+    }
+  }
+
   var position = spot.position
   while obstacles.first_where(each => each.overlaps(position, position + spot.length))
       is some(obstacle) {
+    decreases spot.curb_length - position
+    invariant spot.position <= position <= spot.curb_length - spot.length
+    invariant every passed in spot.position..position {
+      not is_gap(obstacles, passed, passed + spot.length)
+    }
+
     if obstacle.to > spot.curb_length - spot.length { return none }
     position = obstacle.to
   }
 
-  place_around(obstacles, position, spot.curb_length)
+  place_around(obstacles, position, spot)
 }
 
 // No obstacle covers the position, so each is either behind it or ahead.
-fn place_around(obstacles: [Obstacle], position: Int, curb_length: Int) -> Place {
-  var from = 0, to = curb_length
-  for obstacle in obstacles {
+fn place_around(obstacles: [Obstacle], position: Int, spot: Spot) -> Place {
+  proved require 0 <= position <= spot.curb_length - spot.length
+  proved require is_gap(obstacles, position, position + spot.length)
+  claim result.position == position and is_whole_gap(obstacles, result, spot)
+
+  var from = 0, to = spot.curb_length
+  for index, obstacle in obstacles {
+    invariant 0 <= from <= position and position + spot.length <= to <= spot.curb_length
+    invariant every done in 0..index { obstacles[done].to <= from or to <= obstacles[done].from }
+    invariant from == 0 or not is_gap(obstacles, from - 1, from)
+    invariant to == spot.curb_length or not is_gap(obstacles, to, to + 1)
+
     if obstacle.to <= position {
       from = max(from, obstacle.to)
     } else {
@@ -228,4 +312,32 @@ proof fn clear_by_law(
       prove not is_blocked(obstacles, max(from, obstacle.from), start) or to <= obstacle.from
     }
   }
+}
+
+proof fn place_by_law(
+  obstacles: [Obstacle],
+  search: Search,
+  place: Place,
+  spot: Spot,
+  start: Time,
+) {
+  require law.is_sound_search(search), start + search.need <= search.horizon
+  require is_whole_gap(obstacles, place, spot)
+  require every point in 0..spot.curb_length {
+    is_gap(obstacles, point, point + 1) == law.is_open(search, point, start)
+  }
+
+  spec visit = search.visit_from(start)
+  spec stretch = place.with_stay(visit, spot.length, search.horizon)
+  claim law.is_served_stretch(search, stretch, spot.length, spot.curb_length, start)
+
+  prove law.serves(search, place.from, place.to, start)
+  law.is_latest(
+    visit,
+    place.position,
+    place.position + spot.length,
+    stretch.stay,
+    search.horizon,
+    start + search.need,
+  )
 }

@@ -100,6 +100,19 @@ export fn Curb.check(self, zone: TimeZone, query: Query) -> Answer fails Problem
 // free.
 export fn Curb.search(self, zone: TimeZone, query: Query, minutes: Int, taken: [Space]) -> Offers
     fails Problem {
+  claim never panics
+  claim terminates
+  claim succeeds == is_sensible_search(self, query, minutes, taken)
+  claim if succeeds {
+    is_right_soonest(result.soonest, self, zone, query, minutes, taken)
+  }
+
+  claim if succeeds {
+    is_right_here(result.here, self, zone, query, minutes, taken)
+  }
+
+  claim if fails Problem(problem) { is_the_search_reason(problem, self, query, minutes, taken) }
+
   Span { from: arrival, to: horizon } = @validate(query)
   if not 1 <= minutes <= (horizon - arrival) / 60 { fail :bad_need }
   if taken.find_where(space => not space.is_valid()) is some(index) { fail :bad_space(index) }
@@ -186,4 +199,92 @@ pub spec fn is_right(answer: Answer, curb: Curb, zone: TimeZone, query: Query) -
   }
 
   is_the_latest and allows_longer and is_the_nearest
+}
+
+pub spec fn is_sensible_need(query: Query, minutes: Int) -> Bool {
+  minutes >= 1 and query.arrival + minutes * 60 <= query.horizon
+}
+
+pub spec fn is_sensible_search(curb: Curb, query: Query, minutes: Int, taken: [Space]) -> Bool {
+  is_sensible(curb, query)
+    and is_sensible_need(query, minutes)
+    and every space in taken { law.is_sound_space(space) }
+}
+
+// A search's refusal blames what `check` would, then the need, and then the first bad space.
+pub spec fn is_the_search_reason(
+  problem: Problem,
+  curb: Curb,
+  query: Query,
+  minutes: Int,
+  taken: [Space],
+) -> Bool {
+  if not is_sensible(curb, query) { return is_the_reason(problem, curb, query) }
+  if not is_sensible_need(query, minutes) { return problem is :bad_need }
+  problem is :bad_space(index)
+    and index < taken.size
+    and not law.is_sound_space(taken[index])
+    and every earlier in taken[..index] { law.is_sound_space(earlier) }
+}
+
+pub spec fn search_of(
+  curb: Curb,
+  zone: TimeZone,
+  query: Query,
+  minutes: Int,
+  taken: [Space],
+) -> Search {
+  require is_sensible_search(curb, query, minutes, taken)
+
+  visit = Visit { signs: curb.signs, zone, permits: query.permits, arrival: query.arrival }
+  Search { visit, need: minutes * 60, taken, horizon: query.horizon }
+}
+
+pub spec fn is_right_soonest(
+  offer: Soonest?,
+  curb: Curb,
+  zone: TimeZone,
+  query: Query,
+  minutes: Int,
+  taken: [Space],
+) -> Bool {
+  if not is_sensible_search(curb, query, minutes, taken) { return false }
+
+  Query { position, length, arrival, horizon, .. } = query
+  search = search_of(curb, zone, query, minutes, taken)
+  is_the_earliest = every sooner in arrival..(offer?.start else horizon) {
+    not law.serves_somewhere(search, 0, curb.length, length, sooner)
+  }
+
+  is_the_earliest
+    and if offer is some(Soonest { start, stretch }) {
+      arrival <= start
+        and law.is_served_stretch(search, stretch, length, curb.length, start)
+        and law.is_nearest_served(search, stretch, position, length, curb.length, start)
+    }
+}
+
+pub spec fn is_right_here(
+  offer: Here?,
+  curb: Curb,
+  zone: TimeZone,
+  query: Query,
+  minutes: Int,
+  taken: [Space],
+) -> Bool {
+  if not is_sensible_search(curb, query, minutes, taken) { return false }
+
+  Query { position, length, arrival, horizon, .. } = query
+  search = search_of(curb, zone, query, minutes, taken)
+  is_the_earliest = every sooner in arrival..(offer?.start else horizon) {
+    not law.serves(search, position, position + length, sooner)
+  }
+
+  is_the_earliest
+    and if offer is some(Here { start, stay }) {
+      there = Stretch { from: position, to: position + length, position, stay }
+      arrival <= start
+        and law.serves(search, position, position + length, start)
+        and law.is_the_stay_at(Visit { ..search.visit, arrival: start }, there, length, horizon)
+    }
 }

@@ -234,9 +234,11 @@ pub spec fn is_nearest_served(
 pub spec fn is_sound_search(search: Search) -> Bool {
   search.need > 0
     and (every sign in search.visit.signs { is_sound(sign) })
-    and every space in search.taken {
-      space.from < space.to and if space.free_at is some(free_at) { 0 <= free_at <= max_time }
-    }
+    and every space in search.taken { is_sound_space(space) }
+}
+
+pub spec fn is_sound_space(space: Space) -> Bool {
+  space.from < space.to and if space.free_at is some(free_at) { 0 <= free_at <= max_time }
 }
 
 // ---- Lemmas ----

@@ -1,14 +1,15 @@
-// Harms that never come to a driver. The claims here are about the exported call and the signs as
+// Harms that never come to a driver. The claims here are about the exported calls and the signs as
 // they were given, so they'd catch a mistake in rules/law.stet, which only their proofs use.
 // They do rely on rules/calendar.stet for when a sign is posted.
 
-import ./curb { Curb, Query }
+import ./curb { Curb, Query, is_sensible, is_sensible_search, search_of }
 import ./rules/calendar
 import ./rules/clock { Time, TimeZone }
 import ./rules/law
+import ./rules/obstacle { Space }
 import ./rules/schedule { Schedule }
 import ./rules/sign { Sign }
-import ./rules/visit { Visit }
+import ./rules/visit { Stay, Visit }
 
 // Showing more permits never shortens a stay.
 pub proof fn a_permit_never_hurts(curb: Curb, zone: TimeZone, query: Query, more: [Int]) {
@@ -160,6 +161,99 @@ pub proof fn no_date_is_guessed(definition: [u8], now: Time, later: Time) {
   claim if TimeZone.new(definition) returns zone { zone.offset_at(now) == zone.offset_at(later) }
 }
 
+// A driver who parks where and when a search offers finds the space free. If they then ask `check`,
+// they're given the stay that was promised, which holds all of their need.
+pub proof fn every_offer_is_kept(
+  curb: Curb,
+  zone: TimeZone,
+  query: Query,
+  minutes: Int,
+  taken: [Space],
+) {
+  claim if curb.search(zone, query, minutes, taken) returns offers
+      and offers.soonest is some(soonest) {
+    there = Query { ..query, position: soonest.stretch.position, arrival: soonest.start }
+    query.arrival <= soonest.start
+      and can_park(curb, zone, there, minutes, taken)
+      and curb.check(zone, there).stay == soonest.stretch.stay
+  }
+
+  claim if curb.search(zone, query, minutes, taken) returns offers and offers.here is some(here) {
+    there = Query { ..query, arrival: here.start }
+    query.arrival <= here.start
+      and can_park(curb, zone, there, minutes, taken)
+      and curb.check(zone, there).stay == here.stay
+  }
+
+  if curb.search(zone, query, minutes, taken) returns offers {
+    if offers.soonest is some(soonest) {
+      serves_as_checked(curb, zone, query, minutes, taken, soonest.stretch.position, soonest.start)
+      only_one_stay(
+        curb,
+        zone,
+        Query { ..query, position: soonest.stretch.position, arrival: soonest.start },
+        soonest.stretch.stay,
+      )
+    }
+
+    if offers.here is some(here) {
+      serves_as_checked(curb, zone, query, minutes, taken, query.position, here.start)
+      only_one_stay(curb, zone, Query { ..query, arrival: here.start }, here.stay)
+    }
+  }
+}
+
+// Wherever and whenever a driver could park for their need, a search offers them that start or an
+// earlier one. If it's that start, they walk no further.
+pub proof fn nobody_waits_or_walks_for_nothing(
+  curb: Curb,
+  zone: TimeZone,
+  query: Query,
+  minutes: Int,
+  taken: [Space],
+  position: Int,
+  start: Time,
+) {
+  require query.arrival <= start
+  require can_park(curb, zone, Query { ..query, position, arrival: start }, minutes, taken)
+  claim if curb.search(zone, query, minutes, taken) returns offers {
+    offers.soonest is some(soonest)
+      and soonest.start <= start
+      and if soonest.start == start {
+        (soonest.stretch.position - query.position).abs() <= (position - query.position).abs()
+      }
+  }
+
+  claim if curb.search(zone, query, minutes, taken) returns offers and position == query.position {
+    offers.here is some(here) and here.start <= start
+  }
+
+  if curb.search(zone, query, minutes, taken) returns _ {
+    serves_as_checked(curb, zone, query, minutes, taken, position, start)
+    prove law.serves_somewhere(
+      search_of(curb, zone, query, minutes, taken),
+      0,
+      curb.length,
+      query.length,
+      start,
+    )
+  }
+}
+
+// At the query's position and arrival, the vehicle overlaps no space that's still taken, and
+// `check` allows it the whole need.
+spec fn can_park(curb: Curb, zone: TimeZone, query: Query, minutes: Int, taken: [Space]) -> Bool {
+  is_free = every space in taken {
+    space.to <= query.position
+      or query.position + query.length <= space.from
+      or (space.free_at is some(free_at) and free_at <= query.arrival)
+  }
+
+  is_free
+    and curb.check(zone, query) returns answer
+    and answer.stay.departure >= query.arrival + minutes * 60
+}
+
 spec fn is_up(sign: Sign, zone: TimeZone, point: Int, now: Time) -> Bool {
   sign.from <= point < sign.to and calendar.is_posted(sign.schedule, now, zone.offset_at(now))
 }
@@ -168,4 +262,61 @@ spec fn visit_of(curb: Curb, zone: TimeZone, query: Query) -> Visit {
   require Time.of(query.arrival) is not none
 
   Visit { signs: curb.signs, zone, permits: query.permits, arrival: query.arrival }
+}
+
+// ---- Lemmas ----
+
+// The law's word for a position that serves means what a driver does.
+proof fn serves_as_checked(
+  curb: Curb,
+  zone: TimeZone,
+  query: Query,
+  minutes: Int,
+  taken: [Space],
+  position: Int,
+  start: Time,
+) {
+  require is_sensible_search(curb, query, minutes, taken)
+  require 0 <= position <= curb.length - query.length
+
+  spec search = search_of(curb, zone, query, minutes, taken)
+  spec there = Query { ..query, position, arrival: start }
+  claim law.serves(search, position, position + query.length, start)
+    == can_park(curb, zone, there, minutes, taken)
+
+  to = position + query.length
+  prove if law.serves(search, position, to, start) { law.is_open(search, position, start) }
+  if start + search.need <= query.horizon {
+    law.is_latest(
+      visit_of(curb, zone, there),
+      position,
+      to,
+      curb.check(zone, there).stay,
+      query.horizon,
+      start + search.need,
+    )
+    prove every space in taken {
+      if law.serves(search, position, to, start) and space.from < to {
+        law.is_open(search, max(position, space.from), start) or space.to <= position
+      }
+    }
+  }
+}
+
+// The law leaves just one stay, so it's the one that `check` gives.
+proof fn only_one_stay(curb: Curb, zone: TimeZone, query: Query, stay: Stay) {
+  require is_sensible(curb, query), stay.departure <= query.horizon
+
+  spec visit = visit_of(curb, zone, query)
+  spec to = query.position + query.length
+
+  require law.is_legal(visit, query.position, to, stay.departure)
+  require law.is_forced(visit, query.position, to, stay, query.horizon)
+  require law.names_the_first(visit, query.position, to, stay)
+
+  claim curb.check(zone, query).stay == stay
+
+  given = curb.check(zone, query).stay
+  law.is_latest(visit, query.position, to, given, query.horizon, stay.departure)
+  law.is_latest(visit, query.position, to, stay, query.horizon, given.departure)
 }

@@ -163,11 +163,12 @@ enum { SIGNS = 30, SPACES = 20, BLOCK = 8000 };
 
 typedef struct { curb_Offers offers; double seconds; } TimedSearch;
 
+// Gives the best of ten timings, since a shared machine can be ten times slower for several in a row.
 static TimedSearch search(const Block *block, int64_t horizon, int64_t minutes, const curb_Space taken[SPACES]) {
   curb_Curb curb = {.length = block->length, .signs = {block->signs, block->count}};
   curb_Query query = {.position = BLOCK / 2, .length = 450, .arrival = nine_am, .horizon = horizon};
   TimedSearch timed = {.seconds = INFINITY};
-  for (int round = 0; round < 3; round++) {
+  for (int round = 0; round < 10; round++) {
     double start = processor_seconds();
     curb_OffersOrProblem offers = curb_Curb_search(&curb, &zone, &query, minutes, (curb_SpaceSlice){taken, SPACES});
     double spent = processor_seconds() - start;

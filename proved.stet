@@ -2,14 +2,14 @@
 // they were given, so they'd catch a mistake in rules/law.stet, which only their proofs use.
 // They do rely on rules/calendar.stet for when a sign is posted.
 
-import ./curb { Curb, Query, is_sensible, is_sensible_search, search_of }
+import ./curb { Curb, Query, is_sensible_search, search_of }
 import ./rules/calendar
 import ./rules/clock { Time, TimeZone }
 import ./rules/law
 import ./rules/obstacle { Space }
 import ./rules/schedule { Schedule }
 import ./rules/sign { Sign }
-import ./rules/visit { Stay, Visit }
+import ./rules/visit { Visit }
 
 // Showing more permits never shortens a stay.
 pub proof fn a_permit_never_hurts(curb: Curb, zone: TimeZone, query: Query, more: [Int]) {
@@ -188,17 +188,10 @@ pub proof fn every_offer_is_kept(
   if curb.search(zone, query, minutes, taken) returns offers {
     if offers.soonest is some(soonest) {
       serves_as_checked(curb, zone, query, minutes, taken, soonest.stretch.position, soonest.start)
-      only_one_stay(
-        curb,
-        zone,
-        Query { ..query, position: soonest.stretch.position, arrival: soonest.start },
-        soonest.stretch.stay,
-      )
     }
 
     if offers.here is some(here) {
       serves_as_checked(curb, zone, query, minutes, taken, query.position, here.start)
-      only_one_stay(curb, zone, Query { ..query, arrival: here.start }, here.stay)
     }
   }
 }
@@ -230,13 +223,6 @@ pub proof fn nobody_waits_or_walks_for_nothing(
 
   if curb.search(zone, query, minutes, taken) returns _ {
     serves_as_checked(curb, zone, query, minutes, taken, position, start)
-    prove law.serves_somewhere(
-      search_of(curb, zone, query, minutes, taken),
-      0,
-      curb.length,
-      query.length,
-      start,
-    )
   }
 }
 
@@ -285,7 +271,6 @@ proof fn serves_as_checked(
     == can_park(curb, zone, there, minutes, taken)
 
   to = position + query.length
-  prove if law.serves(search, position, to, start) { law.is_open(search, position, start) }
   if start + search.need <= query.horizon {
     law.is_latest(
       visit_of(curb, zone, there),
@@ -301,22 +286,4 @@ proof fn serves_as_checked(
       }
     }
   }
-}
-
-// The law leaves just one stay, so it's the one that `check` gives.
-proof fn only_one_stay(curb: Curb, zone: TimeZone, query: Query, stay: Stay) {
-  require is_sensible(curb, query), stay.departure <= query.horizon
-
-  spec visit = visit_of(curb, zone, query)
-  spec to = query.position + query.length
-
-  require law.is_legal(visit, query.position, to, stay.departure)
-  require law.is_forced(visit, query.position, to, stay, query.horizon)
-  require law.names_the_first(visit, query.position, to, stay)
-
-  claim curb.check(zone, query).stay == stay
-
-  given = curb.check(zone, query).stay
-  law.is_latest(visit, query.position, to, given, query.horizon, stay.departure)
-  law.is_latest(visit, query.position, to, stay, query.horizon, given.departure)
 }

@@ -33,7 +33,7 @@ pub spec fn Obstacle.blocks(self, point: Int, start: Int) -> Bool {
   @from <= point < @to and @starts.from <= start < @starts.to
 }
 
-pub spec fn is_blocked(obstacles: [Obstacle], point: Int, start: Int) -> Bool {
+spec fn is_blocked(obstacles: [Obstacle], point: Int, start: Int) -> Bool {
   any obstacle in obstacles { obstacle.blocks(point, start) }
 }
 
@@ -148,13 +148,6 @@ fn Search.add_sign(
   while edge < to {
     decreases to - edge
     invariant from <= edge and (edge <= to or edge == from)
-    invariant every point: Int {
-      every start in period.from..max_time {
-        is_blocked(obstacles, point, start)
-          == (is_blocked(old obstacles, point, start)
-            or (from <= point < edge and @is_broken(sign, point, start, period)))
-      }
-    }
 
     piece = piece_at(@visit.signs, posted, index, edge, to)
     too_long = piece.in_force.starts_over(allowance, @need)
@@ -190,19 +183,7 @@ fn block(edit obstacles: List<Obstacle>, from: Int, to: Int, starts: Timeline) {
     }
   }
 
-  for index, span in starts.spans {
-    invariant every point: Int {
-      every start: Time {
-        is_blocked(obstacles, point, start)
-          == (is_blocked(old obstacles, point, start)
-            or (from <= point < to and any done in 0..index {
-              starts.spans[done].from <= start < starts.spans[done].to
-            }))
-      }
-    }
-
-    obstacles.push(Obstacle { from, to, starts: span })
-  }
+  for span in starts.spans { obstacles.push(Obstacle { from, to, starts: span }) }
 }
 
 // When a sign is in force at a point, which is the same from there up to `to`.
@@ -218,9 +199,6 @@ fn piece_at(signs: [Sign], posted: [Timeline], index: Size, point: Int, end: Int
 
   var to = end, in_force = posted[index]
   for at, other in signs {
-    invariant point < to <= end
-    invariant every later in point..to { is_left(in_force, signs, posted, index, later, at) }
-
     if other.to <= point or not other.sets_aside(signs[index]) { continue }
     if point < other.from {
       to = min(to, other.from)

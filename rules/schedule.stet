@@ -94,22 +94,9 @@ pub fn Schedule.timeline(self, city: TimeZone, period: Span) -> Timeline {
   while now < period.to {
     decreases period.to - now
     invariant period.from <= now and (now <= period.to or now == period.from)
-    invariant posted.ends_by(now)
-    invariant every second: Time {
-      posted.has(second)
-        == (period.from <= second < now
-          and calendar.is_posted(self, second, city.offset_at(second)))
-    }
 
     clocks = city.reading(now)
     until = min(min(clocks.until, period.to), @steady_until(now, clocks.offset))
-    prove every second: Time {
-      if now <= second < until {
-        calendar.is_posted(self, second, city.offset_at(second)) == @is_posted(now, clocks.offset)
-      }
-    } by {
-      prove @is_posted(second, clocks.offset) == @is_posted(now, clocks.offset)
-    }
 
     if @is_posted(now, clocks.offset) { posted.add(now, until) }
     now = until

@@ -4,7 +4,7 @@ must only panic explicitly
 
 import ./clock { Time, max_time }
 import ./law
-import ./obstacle { Obstacle, Search, is_blocked }
+import ./obstacle { Obstacle, Search }
 import ./stretch { Place, Spot, Stretch }
 import ./timeline { Span }
 
@@ -30,26 +30,20 @@ pub fn first_start(search: Search, from: Int, to: Int, length: Int, earliest: Ti
   var start = earliest, span = first_round
   while start + search.need <= search.horizon {
     decreases (max_time - start, 4 * max_time - span)
-    invariant earliest <= start <= max_time
     invariant first_round <= span <= 4 * max_time
     invariant span <= 2 * max_time or start + search.need > search.horizon
+
+    // No start that's been skipped would have done.
     invariant every sooner in earliest..start {
       not law.serves_somewhere(search, from, to, length, sooner)
     }
 
     period = Span { from: start, to: min(start + span, search.horizon) }
     var obstacles = search.obstacles(from, to, period)
-    spec unsorted = obstacles
     obstacles.sort_by_int(obstacle => obstacle.starts.from)
-    prove search.has_obstacles(obstacles, from, to, period) by {
-      prove every point in from..to {
-        every now in period.from..max_time {
-          is_blocked(obstacles, point, now) == is_blocked(unsorted, point, now)
-        }
-      }
-    }
-
     start = first_opening(obstacles, from, to, length, start)
+
+    // So the starts that it skipped don't serve, and this one does if the period holds its stay.
     prove every now in period.from..=min(start, max_time - 1) {
       every position in from..=to - length {
         (if law.serves(search, position, position + length, now) {
@@ -95,12 +89,6 @@ fn first_opening(obstacles: [Obstacle], from: Int, to: Int, length: Int, earlies
   var best: Time = max_time, position = from
   while position <= to - length {
     decreases to - position
-    invariant from <= position <= to and earliest <= best
-    invariant best == max_time
-      or any other in from..=to - length { is_clear(obstacles, other, other + length, best) }
-    invariant every passed in from..position {
-      every sooner in earliest..best { not is_clear(obstacles, passed, passed + length, sooner) }
-    }
 
     // Moving on can't help until the vehicle is past one of the obstacles that it waited for.
     var start = earliest, next = to
@@ -111,6 +99,7 @@ fn first_opening(obstacles: [Obstacle], from: Int, to: Int, length: Int, earlies
           or not obstacles[done].overlaps(position, position + length)
       }
 
+      // Up to `next`, no position is clear any sooner than this one.
       invariant every other in position..next {
         every sooner in earliest..start { not is_clear(obstacles, other, other + length, sooner) }
       }
@@ -122,7 +111,6 @@ fn first_opening(obstacles: [Obstacle], from: Int, to: Int, length: Int, earlies
       }
     }
 
-    prove is_clear(obstacles, position, position + length, start)
     best = min(best, start)
     position = next
   }
@@ -152,10 +140,10 @@ pub fn nearest_served(search: Search, spot: Spot, start: Time) -> Stretch? {
   var obstacles = search.obstacles(0, spot.curb_length, period)
   spec all = obstacles
   obstacles.retain(obstacle => obstacle.starts.from <= start < obstacle.starts.to)
+
+  // The gaps between what's left are just where the vehicle is served.
   prove every point in 0..spot.curb_length {
     is_gap(obstacles, point, point + 1) == law.is_open(search, point, start)
-  } by {
-    prove is_gap(obstacles, point, point + 1) == not is_blocked(all, point, start)
   }
 
   prove every other in 0..=spot.curb_length - spot.length {
@@ -170,7 +158,6 @@ pub fn nearest_served(search: Search, spot: Spot, start: Time) -> Stretch? {
   var best = place_behind(obstacles, spot)
   proof if best is some(behind) { place_by_law(obstacles, search, behind, spot, start) }
   if place_ahead(obstacles, spot) is some(ahead) and best != ahead {
-    proof place_by_law(obstacles, search, ahead, spot, start)
     spec so_far = best.map(behind => behind.with_stay(visit, spot.length, search.horizon))
     spec next = ahead.with_stay(visit, spot.length, search.horizon)
     proof if best is not some(behind) or behind.position < ahead.position {
@@ -262,12 +249,7 @@ fn place_around(obstacles: [Obstacle], position: Int, spot: Spot) -> Place {
   claim result.position == position and is_whole_gap(obstacles, result, spot)
 
   var from = 0, to = spot.curb_length
-  for index, obstacle in obstacles {
-    invariant 0 <= from <= position and position + spot.length <= to <= spot.curb_length
-    invariant every done in 0..index { obstacles[done].to <= from or to <= obstacles[done].from }
-    invariant from == 0 or not is_gap(obstacles, from - 1, from)
-    invariant to == spot.curb_length or not is_gap(obstacles, to, to + 1)
-
+  for obstacle in obstacles {
     if obstacle.to <= position {
       from = max(from, obstacle.to)
     } else {
@@ -297,23 +279,13 @@ proof fn clear_by_law(
   }
 
   if law.serves(search, from, to, start) {
-    prove every point in from..to { not is_blocked(obstacles, point, start) } by {
-      law.leaving_early_is_legal(
-        search.visit_from(start),
-        point,
-        min(start + search.need, period.to),
-        start + search.need,
-      )
-    }
-
     prove every obstacle in obstacles {
       not obstacle.blocks(max(from, obstacle.from), start) or to <= obstacle.from
-    } by {
-      prove not is_blocked(obstacles, max(from, obstacle.from), start) or to <= obstacle.from
     }
   }
 }
 
+// A whole gap is a whole stretch that serves, and the stay in it holds the need.
 proof fn place_by_law(
   obstacles: [Obstacle],
   search: Search,
@@ -331,7 +303,6 @@ proof fn place_by_law(
   spec stretch = place.with_stay(visit, spot.length, search.horizon)
   claim law.is_served_stretch(search, stretch, spot.length, spot.curb_length, start)
 
-  prove law.serves(search, place.from, place.to, start)
   law.is_latest(
     visit,
     place.position,

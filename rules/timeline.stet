@@ -66,8 +66,6 @@ fn Timeline.run_at(self, now: Int, passed: Size) -> Run {
   claim @has_passed(result.passed, now)
 
   for index in passed..@spans.size {
-    invariant every done in 0..index { @spans[done].to <= now }
-
     span = @spans[index]
     if now < span.from { return Run { is_on: false, until: span.from, passed: index } }
     if now < span.to { return Run { is_on: true, until: span.to, passed: index } }
@@ -85,13 +83,10 @@ pub fn Timeline.without(self, other: Timeline) -> Timeline {
     spec done = if index == 0 { 0 } else { @spans[index - 1].to }
 
     invariant rest.ends_by(done)
-    invariant other.has_passed(passed, done)
     invariant every t: Time { rest.has(t) == (t < done and @has(t) and not other.has(t)) }
 
     var now = span.from
     while now < span.to {
-      invariant span.from <= now <= span.to and rest.ends_by(now)
-      invariant other.has_passed(passed, now)
       invariant every t: Time { rest.has(t) == (t < now and @has(t) and not other.has(t)) }
 
       run = other.run_at(now, passed)
@@ -115,12 +110,9 @@ pub fn Timeline.starts_over(self, allowance: Seconds, length: Seconds) -> Timeli
   // edge of a span, its count goes up by one each second, or down by one, or stays.
   var starts = Timeline.new(), start = -length, count = 0
   var back_passed: Size = 0, front_passed: Size = 0
-  proof @count_over_run(start, 0, false)
   while start < max_time {
     decreases max_time - start
     invariant -length <= start <= max_time and count == @count(start, start + length)
-    invariant @has_passed(back_passed, start) and @has_passed(front_passed, start + length)
-    invariant starts.ends_by(max(start, 0))
     invariant every t: Time {
       starts.has(t) == (t < start and @count(t, t + length) > allowance)
     }
@@ -140,6 +132,7 @@ pub fn Timeline.starts_over(self, allowance: Seconds, length: Seconds) -> Timeli
       count -= next - start
     }
 
+    // Of the starts that the window has just passed, those from `from` up to `to` are over.
     prove every t in start..next { (@count(t, t + length) > allowance) == (from <= t < to) }
     if max(from, 0) < to { starts.add(max(from, 0), to) }
     start = next
@@ -147,27 +140,10 @@ pub fn Timeline.starts_over(self, allowance: Seconds, length: Seconds) -> Timeli
     front_passed = front.passed
   }
 
-  proof @count_over_run(max_time, max_time + length, false)
   starts
 }
 
 // ---- Lemmas ----
-
-proof fn Timeline.count_over_run(self, from: Int, to: Int, is_on: Bool) {
-  require from <= to, every now in from..to { @has(now) == is_on }
-  claim @count(from, to) == if is_on { to - from } else { 0 }
-  decreases to - from
-
-  if from < to { @count_over_run(from, to - 1, is_on) }
-}
-
-proof fn Timeline.count_splits(self, from: Int, middle: Int, to: Int) {
-  require from <= middle <= to
-  claim @count(from, to) == @count(from, middle) + @count(middle, to)
-  decreases to - middle
-
-  if middle < to { @count_splits(from, middle, to - 1) }
-}
 
 // A window's count gains what its front passes, and loses what its back does.
 proof fn Timeline.slide(self, start: Int, end: Int, length: Seconds, back: Bool, front: Bool) {
@@ -178,10 +154,5 @@ proof fn Timeline.slide(self, start: Int, end: Int, length: Seconds, back: Bool,
       == @count(start, start + length)
         + (if front { later - start } else { 0 })
         - (if back { later - start } else { 0 })
-  } by {
-    @count_splits(start, later, later + length)
-    @count_splits(start, start + length, later + length)
-    @count_over_run(start, later, back)
-    @count_over_run(start + length, later + length, front)
   }
 }

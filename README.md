@@ -106,6 +106,21 @@ A far horizon costs little if a sign ends the stay. If none does, a ban that's s
 followed day by day to the horizon. That takes 0.25 µs a day, or 0.7 s for `curb_max_time`, for each such
 ban at each part of the curb that's under the vehicle, or under the position that's offered.
 
+**Give a search a near horizon.** It reads the signs day by day until it has both offers, and then the
+rest of the horizon costs only what it does above. If either offer is absent, it may read them all the
+way, even though the other was found at once. These are the times when nothing serves:
+
+| Horizon | One daily sign | 30 overlapping daily signs, and 20 taken spaces |
+|-|-|-|
+| 30 days | 10 µs | under 2 ms |
+| A year | 0.1 ms | 15 ms |
+| A century | 10 ms | about 1 s |
+| `curb_max_time` | 0.7 s | about 100 s |
+
+A search's memory grows with the need, and not with the horizon. With those 30 signs, the whole process
+took 3 MB for a year's need, and 41 MB for a century's. The longest need, of nearly 8,000 years, took
+1.6 GB and five minutes.
+
 ## What's proved
 
 [rules/law.stet](rules/law.stet) says what's legal, [rules/calendar.stet](rules/calendar.stet) says when
@@ -125,17 +140,29 @@ For every call of `curb_Curb_check` that gives an answer:
   No position that allows longer is nearer, and if there's any such position, a stretch is given.
 - Ties between signs, and between stretches, are broken as [NOTES.md](NOTES.md) says.
 
+For every call of `curb_Curb_search` that isn't refused:
+
+- At each offer's position and start, the vehicle overlaps no space that's still taken, and its whole
+  length is legal for the whole need, which ends by the horizon. Asking `curb_Curb_check` there and then
+  gives the same departure and sign. No offer starts before the arrival.
+- No position serves before the soonest start, and none that serves then is nearer. Ties are broken as
+  [NOTES.md](NOTES.md) says. If anything serves, there's a soonest offer.
+- The vehicle is served anywhere in that offer's stretch, which is on the curb and reaches no further.
+- `here` is the first start at which the wanted position serves, and is absent only if it never does.
+
 For any input:
 
 - `curb_Curb_check` refuses exactly a bad curb, a vehicle that isn't on it, and times that are out of
   range or out of order. It and `curb_Curb_problem` name the first thing that's wrong, and for a sign,
   its index and a flaw that it has.
+- `curb_Curb_search` refuses what `curb_Curb_check` does, by the same rules. Beyond that it refuses exactly
+  a need that's under a minute or would end past the horizon, and then the first bad space, by its index.
 - `curb_TimeZone_new` refuses as `unreadable` exactly what Stet's zone library refuses. It refuses with
   `no_summer_dates` exactly the TZ strings that have no comma, and so no dates, but whose clocks that
   library would change. It accepts the rest, and keeps the offset that the library gives for every
   second up to `curb_max_time`.
 - If a TZ string with no comma is accepted, its clocks never change.
-- Given real `kind`s and enough memory, all three calls end and don't panic.
+- Given real `kind`s and enough memory, all four calls end and don't panic.
 
 The proofs stop at Stet's own libraries. They assume those libraries' claims, and take as given which
 bytes are a zone, what its offsets are, and which date a day is.
@@ -151,6 +178,8 @@ bytes are a zone, what its offsets are, and which date a day is.
   changed byte can make another valid zone, and its answers would be wrong for your city.
 - That each constant, such as `curb_third_week`, is the bit that its name says.
 - That a far horizon costs little if a sign ends the stay, by timing random blocks. No claim limits the work.
+- That a month's search of 30 signs and 20 taken spaces takes a few milliseconds, and that the time after
+  its offers costs little, by timing those too. The other figures for searches were measured by hand.
 - The calls from C, and sharing a curb and a zone between threads, by test/hosts.sh.
 
 A `kind` that doesn't exist is checked for on every call. Your pointers and sizes are trusted.
@@ -158,4 +187,6 @@ A `kind` that doesn't exist is checked for on every call. Your pointers and size
 As a check on the law itself, tests/model.tests compares whole answers with a model that walks every
 centimeter of random curbs, around changes of the clocks and ends of months. It takes 2,400 by the
 minute for up to a day and a half, 1,600 by the half hour for up to six weeks, with 72-hour limits and
-counts that run over weekends, and 800 by the second for up to ten minutes.
+counts that run over weekends, and 800 by the second for up to ten minutes. It also compares whole
+searches with asking `curb_Curb_check` at every position, for one start after another: by the second,
+by the minute, and every six hours over several months.

@@ -62,10 +62,22 @@ pub spec fn signs_at(signs: [Sign], point: Int) -> [Sign] {
   signs.filter(sign => sign.from <= point < sign.to)
 }
 
+pub spec fn is_lifted(visit: Visit, sign: Sign, now: Int) -> Bool {
+  (any permit in visit.permits { sign.lifted_by.has(permit) })
+    or any pass in visit.passes { sign.lifted_by.has(pass.permit) and now < pass.runs_out }
+}
+
+// The stay is more than the sign allows, counted from the arrival whatever the permits. And for
+// some second of it, the sign is in force and no permit lifts it.
+pub spec fn offends(visit: Visit, sign: Sign, neighbors: [Sign], departure: Time) -> Bool {
+  not obeys(sign, neighbors, visit.zone, visit.arrival, departure)
+    and any now in visit.arrival..departure {
+      is_in_force(sign, neighbors, visit.zone, now) and not is_lifted(visit, sign, now)
+    }
+}
+
 pub spec fn breaks(visit: Visit, sign: Sign, point: Int, departure: Time) -> Bool {
-  sign.from <= point < sign.to
-    and (every permit in visit.permits { not sign.lifted_by.has(permit) })
-    and not obeys(sign, signs_at(visit.signs, point), visit.zone, visit.arrival, departure)
+  sign.from <= point < sign.to and offends(visit, sign, signs_at(visit.signs, point), departure)
 }
 
 pub spec fn is_legal_at(visit: Visit, point: Int, departure: Time) -> Bool {

@@ -23,6 +23,14 @@ pub data Sign {
   lifted_by: [Int] = [],
 }
 
+// A permit that runs out, such as a visitor's day pass.
+pub data Pass {
+  // The caller's own number for the permit, as in a sign's `lifted_by`.
+  permit: Int,
+  // The Unix time from which it lifts nothing.
+  runs_out: Int,
+}
+
 pub fn Sign.covers(self, point: Int) -> Bool { @from <= point < @to }
 
 pub fn Sign.is_lifted(self, permits: [Int]) -> Bool {
@@ -81,8 +89,32 @@ fn Sign.phase(self, neighbors: [Sign], zone: TimeZone, now: Time) -> Phase {
   Phase { is_in_force: true, until }
 }
 
-// Returns when this sign makes a vehicle leave a point, or `horizon` if it doesn't before then.
-// `neighbors` are all the signs that cover that point.
+// Returns the first second from `from` on at which the sign is in force, or else `horizon`.
+pub fn Sign.next_in_force(
+  self,
+  neighbors: [Sign],
+  zone: TimeZone,
+  from: Time,
+  horizon: Time,
+) -> Time {
+  proved require law.is_sound(self), every other in neighbors { law.is_sound(other) }
+  proved require from <= horizon
+  claim from <= result <= horizon
+  claim every now in from..result { not law.is_in_force(self, neighbors, zone, now) }
+  claim if result < horizon { law.is_in_force(self, neighbors, zone, result) }
+
+  var now = from
+  while now < horizon {
+    phase = @phase(neighbors, zone, now)
+    if phase.is_in_force { return now }
+    now = phase.until
+  }
+
+  horizon
+}
+
+// Returns when this sign makes a vehicle with no permit leave a point, or `horizon` if it doesn't
+// before then. `neighbors` are all the signs that cover that point.
 pub fn Sign.deadline(
   self,
   neighbors: [Sign],

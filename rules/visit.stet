@@ -2,14 +2,20 @@
 
 must only panic explicitly
 
-import ./clock { Time, TimeZone }
+import ./clock { Time, TimeZone, max_time }
 import ./law
-import ./sign { Sign }
+import ./sign { Pass, Sign }
 
 const seconds_per_week = 7 * 86_400
 
 // All that decides a stay, apart from where the vehicle stands.
-pub data Visit { signs: [Sign], zone: read TimeZone, permits: [Int], arrival: Time }
+pub data Visit {
+  signs: [Sign],
+  zone: read TimeZone,
+  permits: [Int],
+  passes: [Pass] = [],
+  arrival: Time,
+}
 
 pub data Stay {
   // The latest Unix time at which the vehicle may leave. It's the arrival if it may not park at
@@ -131,11 +137,11 @@ fn Visit.shorten(self, so_far: Stay, point: Int, horizon: Time) -> Stay {
       }
     }
 
-    if not sign.covers(point) or sign.is_lifted(@permits) { continue }
+    if not sign.covers(point) { continue }
 
     // This looks a second past the departure, to see a sign that ends the stay at the same time.
     far_enough = min(horizon, stay.departure + 1)
-    deadline = sign.deadline(neighbors, @zone, @arrival, far_enough)
+    deadline = @deadline(sign, neighbors, far_enough)
     proof law.leaving_early_is_legal(
       self,
       point,
@@ -152,6 +158,38 @@ fn Visit.shorten(self, so_far: Stay, point: Int, horizon: Time) -> Stay {
   }
 
   stay
+}
+
+// Returns when a sign makes the vehicle leave a point, or `horizon` if it doesn't before then.
+fn Visit.deadline(self, sign: Sign, neighbors: [Sign], horizon: Time) -> Time {
+  proved require law.is_sound(sign), every other in neighbors { law.is_sound(other) }
+  proved require @arrival <= horizon
+  claim @arrival <= result <= horizon
+  claim not law.offends(self, sign, neighbors, result)
+  claim if result < horizon { law.offends(self, sign, neighbors, result + 1) }
+
+  lifted_until = @lifted_until(sign)
+  if lifted_until >= horizon { return horizon }
+
+  // A pass that runs out first costs the driver nothing, and one that runs out later buys no fresh
+  // allowance.
+  unaided = sign.deadline(neighbors, @zone, @arrival, horizon)
+  if lifted_until <= unaided { return unaided }
+  sign.next_in_force(neighbors, @zone, lifted_until, horizon)
+}
+
+// Returns when the last of the permits that lift a sign runs out, or 0 if none does lift it.
+pub fn Visit.lifted_until(self, sign: Sign) -> Int {
+  claim result >= 0
+  claim every now in 0..max_time { law.is_lifted(self, sign, now) == (now < result) }
+
+  if sign.is_lifted(@permits) { return max_time }
+  var until = 0
+  for pass in @passes {
+    if sign.lifted_by.has(pass.permit) { until = max(until, pass.runs_out) }
+  }
+
+  until
 }
 
 fn Visit.outranks(self, a: Size, b: Size) -> Bool {

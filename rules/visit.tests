@@ -80,3 +80,44 @@ test "a sign is found on either side of each point at which the search looks fur
   expect visit.stay(1000, 1500, max_time) == Stay { departure: starts, sign: 0 }
   expect visit.stay(1000, 1500, starts) == Stay { departure: starts, sign: none }
 }
+
+fn stay_with(signs: [Sign], passes: [Pass], permits: [Int] = []) -> Stay {
+  zone = utc()
+  Visit { signs, zone, permits, passes, arrival: noon }.stay(1000, 1500, horizon)
+}
+
+fn pass_for(count: Int, permit: Int) -> Pass { Pass { permit, runs_out: noon + count * 3600 } }
+
+test "a pass lifts the signs that name it until it runs out, and buys no fresh allowance" {
+  expect stay_with([loading], [pass_for(1, commercial)]) == hours(1, 0)
+  expect stay_with([two_hours], [pass_for(5, resident)]) == hours(5, 0)
+  expect stay_with([two_hours], [pass_for(5, commercial)]) == hours(2, 0)
+  expect stay_with([two_hours], [pass_for(7 * 24, resident)]).sign is none
+}
+
+test "a pass that runs out before the limit does leaves the driver the whole limit" {
+  expect stay_with([two_hours], [pass_for(each(-1, 0, 1, 2), resident)]) == hours(2, 0)
+}
+
+test "after a pass runs out, the stay lasts while the sign isn't posted, or is set aside" {
+  daytime = Sign { ..two_hours, schedule: Schedule { hours: [daily(8, 18)] } }
+  expect stay_with([daytime], [pass_for(each(6, 12, 20), resident)]) == hours(20, 0)
+
+  free = Sign { rule: :free, from: 0, to: 5000, precedence: 1 }
+  evening = Sign { ..free, schedule: Schedule { hours: [daily(16, 19)] } }
+  expect stay_with([two_hours, evening], [pass_for(5, resident)]) == hours(7, 0)
+}
+
+test "a sign is lifted until the last of its permits runs out" {
+  either = Sign { ..loading, lifted_by: [resident, commercial] }
+  other = pass_for(3, each(resident, commercial))
+  expect stay_with([either], [other, pass_for(5, resident)]) == hours(5, 0)
+  expect stay_with([either], [pass_for(5, resident), other]) == hours(5, 0)
+  expect stay_with([either], [other], [resident]).sign is none
+}
+
+test "signs whose passes run out together tie as any others do" {
+  passes = [pass_for(3, resident), pass_for(3, commercial)]
+  expect stay_with([two_hours, loading], passes) == hours(3, 1)
+  expect stay_with([two_hours, Sign { ..loading, precedence: 0 }], passes) == hours(3, 0)
+}

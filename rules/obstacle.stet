@@ -142,7 +142,8 @@ fn Search.add_sign(
 
   sign = @visit.signs[index]
   allowance = sign.allowance() else return
-  if allowance >= @need or sign.is_lifted(@visit.permits) { return }
+  lifted_until = @visit.lifted_until(sign)
+  if allowance >= @need or lifted_until >= max_time { return }
 
   var edge = from
   while edge < to {
@@ -168,22 +169,31 @@ fn Search.add_sign(
       )
     }
 
-    block(edit obstacles, edge, piece.to, too_long)
+    // A stay that's too long only breaks the sign if it reaches a second that no permit lifts.
+    if piece.in_force.first_from(lifted_until) is some(unlifted) {
+      block(edit obstacles, edge, piece.to, too_long, max(0, unlifted - @need + 1))
+    }
+
     edge = piece.to
   }
 }
 
-// Adds obstacles that block the curb from `from` up to `to` at each of the starts.
-fn block(edit obstacles: List<Obstacle>, from: Int, to: Int, starts: Timeline) {
+// Adds obstacles that block the curb from `from` up to `to` at each of the starts, apart from
+// those before `earliest`.
+fn block(edit obstacles: List<Obstacle>, from: Int, to: Int, starts: Timeline, earliest: Time) {
   proved require from < to
   claim every point: Int {
     every start: Time {
       is_blocked(obstacles, point, start)
-        == (is_blocked(old obstacles, point, start) or (from <= point < to and starts.has(start)))
+        == (is_blocked(old obstacles, point, start)
+          or (from <= point < to and earliest <= start and starts.has(start)))
     }
   }
 
-  for span in starts.spans { obstacles.push(Obstacle { from, to, starts: span }) }
+  for span in starts.spans {
+    if span.to <= earliest { continue }
+    obstacles.push(Obstacle { from, to, starts: Span { ..span, from: max(span.from, earliest) } })
+  }
 }
 
 // When a sign is in force at a point, which is the same from there up to `to`.

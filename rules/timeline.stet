@@ -50,6 +50,14 @@ pub fn Timeline.add(edit self, from: Time, to: Time) {
   }
 }
 
+// Returns the first of its seconds from `from` on.
+pub fn Timeline.first_from(self, from: Time) -> Time? {
+  claim if result is some(first) { from <= first and @has(first) }
+  claim every sooner in from..(result else max_time) { not @has(sooner) }
+
+  max(from, (try @spans.first_where(span => from < span.to)).from)
+}
+
 // Whether a second is on a timeline, which stays so until just before `until`. The first `passed`
 // spans have ended by that second.
 data Run { is_on: Bool, until: Int, passed: Size }

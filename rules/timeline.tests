@@ -24,6 +24,11 @@ test "`without` leaves just the seconds that the other lacks" (
   expect timeline_of(ours).without(timeline_of(theirs)) == timeline_of(rest)
 }
 
+test "`first_from` agrees with looking at each second" (seconds: List<Bool>, from: Small) {
+  on = List.filled_by(seconds.size, now => now).filter(now => seconds[now])
+  expect timeline_of(seconds).first_from(from) == on.first_where(now => from <= now)
+}
+
 test "three hours hold over two of the ten from 8 to 18, if they start after 7 and before 16" {
   expect between(8 * 3600, 18 * 3600).starts_over(2 * 3600, 3 * 3600)
     == between(7 * 3600 + 1, 16 * 3600)

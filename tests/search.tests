@@ -1,71 +1,12 @@
-// Searches on the small caller's block, which is written out here as hosts/c/parkhere.c has it.
+// Searches on the small caller's block.
 
-import /curb { Curb, Here, Offers, Query, Soonest }
+import /curb { Curb, Here, Offers, Query }
 import /rules/clock { max_time }
-import /rules/helpers { at, pacific }
+import /rules/helpers { pacific }
 import /rules/obstacle { Space }
-import /rules/schedule { Hours, Schedule, first_week, saturday, third_week, tuesday, weekdays }
 import /rules/sign { Sign }
-import /rules/stretch { Stretch }
 import /rules/visit { Stay }
-
-// A time in January 2027 by San Francisco's clocks, such as "06 09:00", which is a Wednesday.
-fn january(text: Str) -> Int { at("2027-01-{text}") + 8 * 3600 }
-
-const resident = 0
-const two_hours = 0
-const loading = 1
-const sweeping = 2
-
-const block = Curb {
-  length: 8000,
-  signs: [
-    Sign {
-      rule: :limit(120),
-      from: 0,
-      to: 6000,
-      precedence: 1,
-      schedule: Schedule { hours: [Hours { days: weekdays, start: 8 * 60, end: 18 * 60 }] },
-      lifted_by: [resident],
-    },
-    Sign {
-      rule: :no_parking,
-      from: 0,
-      to: 1200,
-      precedence: 3,
-      schedule: Schedule {
-        hours: [Hours { days: weekdays | saturday, start: 7 * 60, end: 13 * 60 }],
-      },
-      lifted_by: [1],
-    },
-    Sign {
-      rule: :no_parking,
-      from: 0,
-      to: 8000,
-      precedence: 3,
-      schedule: Schedule {
-        hours: [
-          Hours { days: tuesday, start: 6 * 60, end: 8 * 60, only_weeks: first_week | third_week },
-        ],
-      },
-    },
-    Sign {
-      rule: :no_parking,
-      from: 3000,
-      to: 4500,
-      precedence: 4,
-      schedule: Schedule { starts: january("09 08:00"), ends: january("09 17:00") },
-      lifted_by: [2],
-    },
-    Sign {
-      rule: :free,
-      from: 0,
-      to: 8000,
-      precedence: 2,
-      schedule: Schedule { starts: january("18 00:00"), ends: january("19 00:00") },
-    },
-  ],
-}
+import ./block { block, january, loading, resident, soonest, sweeping, two_hours, until }
 
 const arrival = january("06 09:00")
 const car = Query { position: 1000, length: 450, arrival, horizon: arrival + 30 * 86_400 }
@@ -74,14 +15,8 @@ const until_sweeping = until("19 06:00", sweeping)
 const here_at_four = Here { start: january("06 16:00"), stay: until("07 07:00", loading) }
 const no_offers = Offers { soonest: none, here: none }
 
-fn until(when: Str, sign: Size) -> Stay { Stay { departure: january(when), sign } }
-
 fn search(position: Int, minutes: Int, taken: [Space] = []) -> Offers {
   block.search(pacific(), Query { ..car, position }, minutes, taken)
-}
-
-fn soonest(start: Int, position: Int, from: Int, to: Int, stay: Stay) -> Soonest {
-  Soonest { start, stretch: Stretch { from, to, position, stay } }
 }
 
 test "a need that's over the limit is sent past it, or waits for it to end" {

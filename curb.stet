@@ -7,7 +7,7 @@ import ./rules/flaw { Flaw, find_flaw, is_first_flaw, is_flawless }
 import ./rules/law
 import ./rules/obstacle { Search, Space }
 import ./rules/search { first_start, nearest_served }
-import ./rules/sign { Sign }
+import ./rules/sign { Pass, Sign }
 import ./rules/stretch { Spot, Stretch, nearest_stretch }
 import ./rules/timeline { Span }
 import ./rules/visit { Stay, Visit }
@@ -19,7 +19,7 @@ pub data Query {
   // The vehicle reaches from here up to `position + length`, in centimeters.
   position: Int,
   length: Int,
-  // The caller's own numbers for permits, as in a sign's `lifted_by`.
+  // The caller's own numbers for permits, as in a sign's `lifted_by`. These never run out.
   permits: [Int] = [],
   // A Unix time, in seconds.
   arrival: Int,
@@ -59,6 +59,8 @@ pub type Problem =
   // The index of a taken space whose `to` isn't past its `from`, or whose `free_at` isn't from 0 to
   // `max_time`.
   | bad_space(Size)
+  // The index of a pass whose `runs_out` isn't from 0 to `max_time`.
+  | bad_pass(Size)
 
 // Returns the first thing that's wrong with a curb. `check` refuses such a curb too, but this finds
 // it as it's loaded.
@@ -81,12 +83,24 @@ export fn Curb.problem(self) -> Problem? {
 export fn Curb.check(self, zone: TimeZone, query: Query) -> Answer fails Problem {
   claim never panics
   claim terminates
-  claim succeeds == is_sensible(self, query)
-  claim if succeeds { is_right(result, self, zone, query) }
-  claim if fails Problem(problem) { is_the_reason(problem, self, query) }
+  claim succeeds == is_sensible(self, query, [])
+  claim if succeeds { is_right(result, self, zone, query, []) }
+  claim if fails Problem(problem) { is_the_reason(problem, self, query, []) }
 
-  Span { from: arrival, to: horizon } = @validate(query)
-  visit = Visit { signs: @signs, zone, permits: query.permits, arrival }
+  @check_with_passes(zone, query, [])
+}
+
+// Does what `check` does, for a driver who has permits that run out as well as those in the query.
+export fn Curb.check_with_passes(self, zone: TimeZone, query: Query, passes: [Pass]) -> Answer
+    fails Problem {
+  claim never panics
+  claim terminates
+  claim succeeds == is_sensible(self, query, passes)
+  claim if succeeds { is_right(result, self, zone, query, passes) }
+  claim if fails Problem(problem) { is_the_reason(problem, self, query, passes) }
+
+  Span { from: arrival, to: horizon } = @validate(query, passes)
+  visit = Visit { signs: @signs, zone, permits: query.permits, passes, arrival }
   stay = visit.stay(query.position, query.position + query.length, horizon)
   if stay.departure == horizon { return Answer { stay, longer: none } }
 
@@ -102,23 +116,52 @@ export fn Curb.search(self, zone: TimeZone, query: Query, minutes: Int, taken: [
     fails Problem {
   claim never panics
   claim terminates
-  claim succeeds == is_sensible_search(self, query, minutes, taken)
+  claim succeeds == is_sensible_search(self, query, minutes, taken, [])
   claim if succeeds {
-    is_right_soonest(result.soonest, self, zone, query, minutes, taken)
+    is_right_soonest(result.soonest, self, zone, query, minutes, taken, [])
   }
 
   claim if succeeds {
-    is_right_here(result.here, self, zone, query, minutes, taken)
+    is_right_here(result.here, self, zone, query, minutes, taken, [])
   }
 
-  claim if fails Problem(problem) { is_the_search_reason(problem, self, query, minutes, taken) }
+  claim if fails Problem(problem) {
+    is_the_search_reason(problem, self, query, minutes, taken, [])
+  }
 
-  Span { from: arrival, to: horizon } = @validate(query)
+  @search_with_passes(zone, query, minutes, taken, [])
+}
+
+// Does what `search` does, for a driver who has permits that run out as well as those in the query.
+export fn Curb.search_with_passes(
+  self,
+  zone: TimeZone,
+  query: Query,
+  minutes: Int,
+  taken: [Space],
+  passes: [Pass],
+) -> Offers fails Problem {
+  claim never panics
+  claim terminates
+  claim succeeds == is_sensible_search(self, query, minutes, taken, passes)
+  claim if succeeds {
+    is_right_soonest(result.soonest, self, zone, query, minutes, taken, passes)
+  }
+
+  claim if succeeds {
+    is_right_here(result.here, self, zone, query, minutes, taken, passes)
+  }
+
+  claim if fails Problem(problem) {
+    is_the_search_reason(problem, self, query, minutes, taken, passes)
+  }
+
+  Span { from: arrival, to: horizon } = @validate(query, passes)
   if not 1 <= minutes <= (horizon - arrival) / 60 { fail :bad_need }
   if taken.find_where(space => not space.is_valid()) is some(index) { fail :bad_space(index) }
 
   Query { position, length, permits, .. } = query
-  visit = Visit { signs: @signs, zone, permits, arrival }
+  visit = Visit { signs: @signs, zone, permits, passes, arrival }
   search = Search { visit, need: minutes * 60, taken, horizon }
   start = first_start(search, 0, @length, length, arrival)
     else return Offers { soonest: none, here: none }
@@ -135,14 +178,15 @@ export fn Curb.search(self, zone: TimeZone, query: Query, minutes: Int, taken: [
   Offers { soonest, here: Here { start: later, stay } }
 }
 
-// Refuses a bad curb, vehicle or time, and otherwise returns the time from the arrival to the
+// Refuses a bad curb, vehicle, time or pass, and otherwise returns the time from the arrival to the
 // horizon.
-fn Curb.validate(self, query: Query) -> Span fails Problem {
+fn Curb.validate(self, query: Query, passes: [Pass]) -> Span fails Problem {
   if @problem() is some(problem) { fail problem }
   if query.length <= 0 or not 0 <= query.position <= @length - query.length { fail :bad_vehicle }
   arrival = Time.of(query.arrival) else fail :bad_times
   horizon = Time.of(query.horizon) else fail :bad_times
   if horizon <= arrival { fail :bad_times }
+  if passes.find_where(pass => not pass.is_valid()) is some(index) { fail :bad_pass(index) }
 
   Span { from: arrival, to: horizon }
 }
@@ -164,21 +208,39 @@ pub spec fn is_on_curb(curb: Curb, query: Query) -> Bool {
   0 <= query.position < query.position + query.length <= curb.length
 }
 
-pub spec fn is_sensible(curb: Curb, query: Query) -> Bool {
-  is_well_made(curb) and is_on_curb(curb, query) and 0 <= query.arrival < query.horizon <= max_time
+pub spec fn has_sensible_times(query: Query) -> Bool {
+  0 <= query.arrival < query.horizon <= max_time
 }
 
-// A refusal blames the curb first, then the vehicle, and then the times.
-pub spec fn is_the_reason(problem: Problem, curb: Curb, query: Query) -> Bool {
+pub spec fn is_sensible(curb: Curb, query: Query, passes: [Pass]) -> Bool {
+  is_well_made(curb)
+    and is_on_curb(curb, query)
+    and has_sensible_times(query)
+    and every pass in passes { law.is_sound_pass(pass) }
+}
+
+// A refusal blames the curb first, then the vehicle, then the times, and then the first bad pass.
+pub spec fn is_the_reason(problem: Problem, curb: Curb, query: Query, passes: [Pass]) -> Bool {
   if not is_well_made(curb) { return is_wrong_with(curb, problem) }
-  if is_on_curb(curb, query) { problem is :bad_times } else { problem is :bad_vehicle }
+  if not is_on_curb(curb, query) { return problem is :bad_vehicle }
+  if not has_sensible_times(query) { return problem is :bad_times }
+  problem is :bad_pass(index)
+    and index < passes.size
+    and not law.is_sound_pass(passes[index])
+    and every earlier in passes[..index] { law.is_sound_pass(earlier) }
 }
 
-pub spec fn is_right(answer: Answer, curb: Curb, zone: TimeZone, query: Query) -> Bool {
-  if not is_sensible(curb, query) { return false }
+pub spec fn is_right(
+  answer: Answer,
+  curb: Curb,
+  zone: TimeZone,
+  query: Query,
+  passes: [Pass],
+) -> Bool {
+  if not is_sensible(curb, query, passes) { return false }
 
   Query { position, length, permits, arrival, horizon } = query
-  visit = Visit { signs: curb.signs, zone, permits, arrival }
+  visit = Visit { signs: curb.signs, zone, permits, passes, arrival }
   departure = answer.stay.departure
   is_the_latest = arrival <= departure <= horizon
     and law.is_legal(visit, position, position + length, departure)
@@ -205,8 +267,14 @@ pub spec fn is_sensible_need(query: Query, minutes: Int) -> Bool {
   minutes >= 1 and query.arrival + minutes * 60 <= query.horizon
 }
 
-pub spec fn is_sensible_search(curb: Curb, query: Query, minutes: Int, taken: [Space]) -> Bool {
-  is_sensible(curb, query)
+pub spec fn is_sensible_search(
+  curb: Curb,
+  query: Query,
+  minutes: Int,
+  taken: [Space],
+  passes: [Pass],
+) -> Bool {
+  is_sensible(curb, query, passes)
     and is_sensible_need(query, minutes)
     and every space in taken { law.is_sound_space(space) }
 }
@@ -218,8 +286,9 @@ pub spec fn is_the_search_reason(
   query: Query,
   minutes: Int,
   taken: [Space],
+  passes: [Pass],
 ) -> Bool {
-  if not is_sensible(curb, query) { return is_the_reason(problem, curb, query) }
+  if not is_sensible(curb, query, passes) { return is_the_reason(problem, curb, query, passes) }
   if not is_sensible_need(query, minutes) { return problem is :bad_need }
   problem is :bad_space(index)
     and index < taken.size
@@ -233,10 +302,11 @@ pub spec fn search_of(
   query: Query,
   minutes: Int,
   taken: [Space],
+  passes: [Pass],
 ) -> Search {
-  require is_sensible_search(curb, query, minutes, taken)
+  require is_sensible_search(curb, query, minutes, taken, passes)
 
-  visit = Visit { signs: curb.signs, zone, permits: query.permits, arrival: query.arrival }
+  visit = Visit { signs: curb.signs, zone, permits: query.permits, passes, arrival: query.arrival }
   Search { visit, need: minutes * 60, taken, horizon: query.horizon }
 }
 
@@ -247,11 +317,12 @@ pub spec fn is_right_soonest(
   query: Query,
   minutes: Int,
   taken: [Space],
+  passes: [Pass],
 ) -> Bool {
-  if not is_sensible_search(curb, query, minutes, taken) { return false }
+  if not is_sensible_search(curb, query, minutes, taken, passes) { return false }
 
   Query { position, length, arrival, horizon, .. } = query
-  search = search_of(curb, zone, query, minutes, taken)
+  search = search_of(curb, zone, query, minutes, taken, passes)
   is_the_earliest = every sooner in arrival..(offer?.start else horizon) {
     not law.serves_somewhere(search, 0, curb.length, length, sooner)
   }
@@ -271,11 +342,12 @@ pub spec fn is_right_here(
   query: Query,
   minutes: Int,
   taken: [Space],
+  passes: [Pass],
 ) -> Bool {
-  if not is_sensible_search(curb, query, minutes, taken) { return false }
+  if not is_sensible_search(curb, query, minutes, taken, passes) { return false }
 
   Query { position, length, arrival, horizon, .. } = query
-  search = search_of(curb, zone, query, minutes, taken)
+  search = search_of(curb, zone, query, minutes, taken, passes)
   is_the_earliest = every sooner in arrival..(offer?.start else horizon) {
     not law.serves(search, position, position + length, sooner)
   }

@@ -262,10 +262,10 @@ proof fn serves_as_checked(
   position: Int,
   start: Time,
 ) {
-  require is_sensible_search(curb, query, minutes, taken)
+  require is_sensible_search(curb, query, minutes, taken, [])
   require 0 <= position <= curb.length - query.length
 
-  spec search = search_of(curb, zone, query, minutes, taken)
+  spec search = search_of(curb, zone, query, minutes, taken, [])
   spec there = Query { ..query, position, arrival: start }
   claim law.serves(search, position, position + query.length, start)
     == can_park(curb, zone, there, minutes, taken)

@@ -4,7 +4,7 @@
 import ./calendar
 import ./clock { Time, TimeZone, max_time }
 import ./obstacle { Search, Space }
-import ./sign { Sign }
+import ./sign { Pass, Sign }
 import ./stretch { Stretch }
 import ./visit { Stay, Visit }
 
@@ -174,6 +174,8 @@ pub spec fn is_sound(sign: Sign) -> Bool {
   (if sign.rule is :limit(minutes) { minutes > 0 })
     and every hours in sign.schedule.hours { calendar.are_in_range(hours) }
 }
+
+pub spec fn is_sound_pass(pass: Pass) -> Bool { 0 <= pass.runs_out <= max_time }
 
 // ---- Searches ----
 

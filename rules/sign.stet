@@ -31,6 +31,8 @@ pub data Pass {
   runs_out: Int,
 }
 
+pub fn Pass.is_valid(self) -> Bool { 0 <= @runs_out <= max_time }
+
 pub fn Sign.covers(self, point: Int) -> Bool { @from <= point < @to }
 
 pub fn Sign.is_lifted(self, permits: [Int]) -> Bool {

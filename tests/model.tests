@@ -10,7 +10,7 @@ import /rules/clock { TimeZone, max_time }
 import /rules/helpers { at }
 import /rules/obstacle { Space }
 import /rules/schedule { Hours, Schedule, weekdays }
-import /rules/sign { Rule, Sign }
+import /rules/sign { Pass, Rule, Sign }
 import /rules/stretch { Stretch }
 import /rules/visit { Stay }
 
@@ -47,16 +47,23 @@ fn seconds_allowed(sign: Sign) -> Int {
   }
 }
 
-// A part of a stay, and which signs are posted during it.
-data Step { start: Int, seconds: Int, is_posted: List<Bool> }
+// A part of a stay, which signs are posted during it, and which permits are good.
+data Step { start: Int, seconds: Int, is_posted: List<Bool>, permits: List<Int> }
 
-// Cuts a stay at each multiple of `grain` seconds, and where a sign goes up or comes down. The
-// signs' hours and the changes of the clocks have to fall on those multiples.
-fn steps_of(signs: [Sign], clocks: zone.Zone, query: Query, grain: Int) -> List<Step> {
+// Cuts a stay at each multiple of `grain` seconds, where a sign goes up or comes down, and where a
+// pass runs out. The signs' hours and the changes of the clocks have to fall on those multiples.
+fn steps_of(
+  signs: [Sign],
+  clocks: zone.Zone,
+  query: Query,
+  passes: [Pass],
+  grain: Int,
+) -> List<Step> {
   var cuts: List<Int> = [query.arrival, query.horizon]
   for now in query.arrival.round_up(grain)..query.horizon by grain { cuts.push(now) }
   cuts.extend(signs.filter_map(sign => sign.schedule.starts))
   cuts.extend(signs.filter_map(sign => sign.schedule.ends))
+  cuts.extend(passes.map(pass => pass.runs_out))
   cuts.retain(now => query.arrival <= now <= query.horizon)
   cuts.sort()
   cuts.dedup()
@@ -65,16 +72,18 @@ fn steps_of(signs: [Sign], clocks: zone.Zone, query: Query, grain: Int) -> List<
     start: cuts[i],
     seconds: cuts[i + 1] - cuts[i],
     is_posted: signs.map(sign => is_up(sign.schedule, clocks, cuts[i])),
+    permits: query.permits
+      + passes.filter(pass => cuts[i] < pass.runs_out).map(pass => pass.permit),
   })
 }
 
 // Returns the first illegal second at a point for each sign that's broken in the first bad step.
-fn offenses_at(signs: [Sign], steps: [Step], permits: [Int], point: Int) -> List<Stay> {
+fn offenses_at(signs: [Sign], steps: [Step], point: Int) -> List<Stay> {
   var counted = List.filled(signs.size, 0), offenses = List<Stay>()
   for step in steps {
     up = List.filled_by(signs.size, i => signs[i].from <= point < signs[i].to and step.is_posted[i])
     for i, sign in signs {
-      if not up[i] or permits.any(permit => sign.lifted_by.has(permit)) { continue }
+      if not up[i] { continue }
 
       var is_in_force = true
       for j, other in signs {
@@ -82,8 +91,13 @@ fn offenses_at(signs: [Sign], steps: [Step], permits: [Int], point: Int) -> List
         if is_above and seconds_allowed(other) > seconds_allowed(sign) { is_in_force = false }
       }
 
-      if is_in_force { counted[i] += step.seconds }
-      excess = counted[i] - seconds_allowed(sign)
+      if not is_in_force { continue }
+
+      // The count runs while a sign is lifted, so there's no fresh allowance afterward.
+      counted[i] += step.seconds
+      if step.permits.any(permit => sign.lifted_by.has(permit)) { continue }
+
+      excess = min(counted[i] - seconds_allowed(sign), step.seconds)
       if excess > 0 {
         offenses.push(Stay { departure: step.start + step.seconds - excess, sign: i })
       }
@@ -104,10 +118,9 @@ fn first_of(offenses: [List<Stay>], signs: [Sign], horizon: Int) -> Stay {
   first else Stay { departure: horizon, sign: none }
 }
 
-fn model(curb: Curb, clocks: zone.Zone, query: Query, grain: Int) -> Answer {
-  steps = steps_of(curb.signs, clocks, query, grain)
-  offenses =
-    List.filled_by(curb.length, point => offenses_at(curb.signs, steps, query.permits, point))
+fn model(curb: Curb, clocks: zone.Zone, query: Query, grain: Int, passes: [Pass] = []) -> Answer {
+  steps = steps_of(curb.signs, clocks, query, passes, grain)
+  offenses = List.filled_by(curb.length, point => offenses_at(curb.signs, steps, point))
   stay =
     first_of(offenses[query.position..query.position + query.length], curb.signs, query.horizon)
   is_better =
@@ -378,7 +391,14 @@ test "the library agrees with the model second by second, as the clocks change" 
 
 // The search is defined by `check`, which the tests above compare with their model. So this model
 // asks `check` at every position, for one start after another.
-data Request { curb: Curb, city: read TimeZone, query: Query, minutes: Int, taken: [Space] }
+data Request {
+  curb: Curb,
+  city: read TimeZone,
+  query: Query,
+  minutes: Int,
+  taken: [Space],
+  passes: [Pass] = [],
+}
 
 // Returns the stay at a position, if that serves at a start.
 fn Request.served(self, position: Int, start: Int) -> Stay? {
@@ -393,7 +413,11 @@ fn Request.served(self, position: Int, start: Int) -> Stay? {
     if not is_free and max(position, space.from) < min(end, space.to) { return none }
   }
 
-  answer = @curb.check(@city, Query { ..@query, position, arrival: start }) catch _ {
+  answer = @curb.check_with_passes(
+    @city,
+    Query { ..@query, position, arrival: start },
+    @passes,
+  ) catch _ {
     panic("the query is sound")
   }
 
@@ -434,8 +458,10 @@ data Tally { waits: Int = 0, moves: Int = 0, later_here: Int = 0, nothing: Int =
 // The model tries a start every `grain` seconds, and each start that's offered, with the one
 // before.
 fn Tally.compare(edit self, request: Request, grain: Int) {
-  Request { curb, city, query, minutes, taken } = request
-  offers = curb.search(city, query, minutes, taken)
+  Request { curb, city, query, minutes, taken, passes } = request
+  offers = curb.search_with_passes(city, query, minutes, taken, passes)
+  if passes.is_empty() { expect offers == curb.search(city, query, minutes, taken) }
+
   var starts = List<Int>()
   for start in query.arrival..query.horizon by grain { starts.push(start) }
   for offered in [offers.soonest?.start, offers.here?.start] {
@@ -553,4 +579,118 @@ test "a search for weeks agrees with trying every six hours, over several of its
   }
 
   expect tally.has_each(3)
+}
+
+// ---- Permits that run out ----
+
+// They run out on multiples of `grain` seconds, a few before the arrival or after the horizon.
+fn some_passes(edit rng: random.Rng, query: Query, grain: Int) -> List<Pass> {
+  steps = (query.horizon - query.arrival) / grain
+  List.filled_by(1 + rng.below(4), _ => Pass {
+    permit: 1 + rng.below(3),
+    runs_out: (query.arrival.round_up(grain) + grain * (rng.below(steps + 5) - 2)).clamp(
+      0,
+      max_time,
+    ),
+  })
+}
+
+// Each kind of street above, with the longest time to look ahead, and the grain of its model.
+table Scale | span: Int | grain: Int {
+  seconds   | 600       | 1
+  hours     | 36 * 3600 | 60
+  weeks     | 80 * day  | 1800
+}
+
+fn Scale.setting(self, index: Size) -> (Text, Int) {
+  (definition, when) = if self is :seconds {
+    changes[index % changes.size]
+  } else {
+    settings[index]
+  }
+
+  (definition, min(at(when), max_time - 2 * @span))
+}
+
+fn Scale.some_lines(self, edit rng: random.Rng, clocks: zone.Zone, today: Int) -> List<Hours> {
+  List.filled_by(2, _ => match self {
+    :seconds => some_brief_hours(edit rng, clocks, today)
+    :hours => some_hours(edit rng)
+    :weeks => some_long_hours(edit rng)
+  })
+}
+
+fn Scale.some_sign(self, edit rng: random.Rng, hours: [Hours], permits: [Int], today: Int) -> Sign {
+  match self {
+    :seconds => some_brief_sign(edit rng, hours, permits, today)
+    :hours => some_sign(edit rng, hours, permits, today)
+    :weeks => some_long_sign(edit rng, hours, permits, today + rng.below(30 * day))
+  }
+}
+
+fn Scale.some_query(self, edit rng: random.Rng, permits: [Int], today: Int) -> Query {
+  arrival = max(0, today - @span / 3 + @grain * rng.below(@span / @grain / 2))
+  some_query(edit rng, permits, arrival, arrival + 60 + rng.below(@span))
+}
+
+test "the library agrees with the model when permits run out" {
+  set_time_limit(120s)
+  scale = each(Scale.all)
+  (definition, today) = scale.setting(each(0..settings.size))
+  city = TimeZone.new(definition)
+  clocks = zone.parse_posix(definition) else panic("no such zone")
+  permits = [1, 2, 3]
+
+  var rng = random.new(u64(today)), as_it_runs_out = 0, afterward = 0
+  for _ in 0..400 {
+    lines = List.filled_by(2 + rng.below(7), _ => scale.some_lines(edit rng, clocks, today))
+    var signs = List<Sign>()
+    for hours in lines { signs.push(scale.some_sign(edit rng, hours, permits, today)) }
+
+    curb = Curb { length: 9, signs }
+    query = scale.some_query(edit rng, permits, today)
+    passes = some_passes(edit rng, query, if rng.below(2) == 0 { 1 } else { scale.grain })
+    answer = curb.check_with_passes(city, query, passes)
+    expect answer == model(curb, clocks, query, scale.grain, passes)
+
+    sign = signs[answer.stay.sign else continue]
+    lifting =
+      passes.filter(pass => sign.lifted_by.has(pass.permit) and pass.runs_out > query.arrival)
+    last = lifting.map(pass => pass.runs_out).max() else continue
+    as_it_runs_out += Int(answer.stay.departure == last)
+    afterward += Int(answer.stay.departure > last)
+  }
+
+  expect as_it_runs_out >= 5 and afterward >= 5
+}
+
+test "a search agrees with trying one start after another when permits run out" {
+  set_time_limit(120s)
+  scale = each(Scale.all)
+  (definition, today) = scale.setting(each(0..settings.size))
+  city = TimeZone.new(definition)
+  clocks = zone.parse_posix(definition) else panic("no such zone")
+  permits = [1, 2, 3]
+
+  var rng = random.new(u64(today)), tally = Tally {}, helped = 0, missed = 0
+  for _ in 0..150 {
+    lines = List.filled_by(2 + rng.below(9), _ => scale.some_lines(edit rng, clocks, today))
+    var signs = List<Sign>()
+    for hours in lines { signs.push(scale.some_sign(edit rng, hours, permits, today)) }
+
+    curb = Curb { length: 9, signs }
+    query = scale.some_query(edit rng, permits, today)
+    minutes = 1 + rng.below(1 + (query.horizon - query.arrival) / 120)
+    taken = some_spaces(edit rng, query, 1)
+    passes = some_passes(edit rng, query, if rng.below(2) == 0 { 1 } else { scale.grain })
+    tally.compare(Request { curb, city, query, minutes, taken, passes }, scale.span / 300)
+
+    // The passes have to matter, and so does their running out.
+    offers = curb.search_with_passes(city, query, minutes, taken, passes)
+    all = query.permits + passes.map(pass => pass.permit)
+    helped += Int(offers != curb.search(city, query, minutes, taken))
+    missed += Int(offers != curb.search(city, Query { ..query, permits: all }, minutes, taken))
+  }
+
+  expect tally.has_each(3) and helped >= 10 and missed >= 10
 }

@@ -54,10 +54,11 @@ static const curb_Sign signs[] = {
 static const curb_Curb block = {.length = 8000, .signs = SLICE(signs)};
 
 static const char check_usage[] =
-  "usage: parkhere POSITION_CM LENGTH_CM 'YYYY-MM-DD HH:MM' [resident] [commercial] [mover]\n";
+  "usage: parkhere POSITION_CM LENGTH_CM 'YYYY-MM-DD HH:MM' [resident] [commercial] [mover]\n"
+  "                ['PERMIT@YYYY-MM-DD HH:MM[:SS]']...\n";
 static const char search_usage[] =
   "usage: parkhere search POSITION_CM LENGTH_CM 'YYYY-MM-DD HH:MM[:SS]' MINUTES [resident] [commercial] [mover]\n"
-  "                       ['FROM_CM..TO_CM[@YYYY-MM-DD HH:MM[:SS]]']...\n";
+  "                       ['PERMIT@YYYY-MM-DD HH:MM[:SS]']... ['FROM_CM..TO_CM[@YYYY-MM-DD HH:MM[:SS]]']...\n";
 
 static bool is_search;
 
@@ -78,10 +79,10 @@ static int64_t read_centimeters(const char *text) {
   return read_number(text, "a position or a length is a whole number");
 }
 
-static int64_t read_local_time(const char *text) {
+static int64_t read_local_time(const char *text, bool allows_seconds) {
   struct tm given = {.tm_isdst = -1};
   const char *end = strptime(text, "%Y-%m-%d %H:%M", &given);
-  if (is_search && end && *end) end = strptime(end, ":%S", &given);
+  if (allows_seconds && end && *end) end = strptime(end, ":%S", &given);
   if (!end || *end) refuse("can't read that time");
 
   struct tm found = given;
@@ -99,6 +100,21 @@ static int64_t read_permit(const char *name) {
   refuse("there's no such permit");
 }
 
+// What the driver shows. Each array has room for all of the arguments.
+typedef struct {
+  int64_t *permits;
+  curb_Pass *passes;
+  size_t permit_count, pass_count;
+} Wallet;
+
+// Adds a permit, such as "resident" or "resident@2027-01-06 15:00", cutting up the text.
+static void add_permit(Wallet *wallet, char *text) {
+  char *runs_out = text;
+  int64_t permit = read_permit(strsep(&runs_out, "@"));
+  if (runs_out) wallet->passes[wallet->pass_count++] = (curb_Pass){permit, read_local_time(runs_out, true)};
+  else wallet->permits[wallet->permit_count++] = permit;
+}
+
 // Reads a taken space, such as "6000..8000" or "6000..8000@2027-01-06 10:30:15", cutting up the text.
 static curb_Space read_space(char *text) {
   char *free_at = text, *from = strsep(&free_at, "@"), *dots = strstr(from, "..");
@@ -106,13 +122,13 @@ static curb_Space read_space(char *text) {
   *dots = '\0';
 
   curb_Space space = {.from = read_centimeters(from), .to = read_centimeters(dots + 2)};
-  if (free_at) space.free_at = (curb_IntOrNone){true, read_local_time(free_at)};
+  if (free_at) space.free_at = (curb_IntOrNone){true, read_local_time(free_at, true)};
   return space;
 }
 
 // `words` are the position, the length and the arrival.
 static curb_Query read_query(char **words, curb_IntSlice permits) {
-  int64_t arrival = read_local_time(words[2]);
+  int64_t arrival = read_local_time(words[2], is_search);
   return (curb_Query){
     .position = read_centimeters(words[0]),
     .length = read_centimeters(words[1]),
@@ -129,11 +145,15 @@ static curb_TimeZone make_zone(void) {
   return zone.ok;
 }
 
-static const char *describe(curb_Problem problem) {
+static const char *describe(curb_Problem problem, curb_PassSlice passes) {
   static char text[96];
   switch (problem.kind) {
     case curb_Problem_bad_vehicle: return "the vehicle has to be on the block, from 0 to 8000";
     case curb_Problem_bad_times: return "that time is out of range";
+    case curb_Problem_bad_pass:
+      snprintf(text, sizeof text, "the time of timed permit %ld (%s) is out of range", (long)problem.bad_pass + 1,
+               permit_names[passes.data[problem.bad_pass].permit]);
+      return text;
     case curb_Problem_bad_need:
       snprintf(text, sizeof text, "the need has to be from a minute to %d days", DAYS_AHEAD);
       return text;
@@ -167,13 +187,16 @@ static void print_stretch(curb_Stretch stretch, int64_t arrival) {
 static void check(int count, char **words) {
   if (count < 3) refuse("too few arguments");
   int64_t permits[count];
-  for (int i = 3; i < count; i++) permits[i - 3] = read_permit(words[i]);
-  curb_Query query = read_query(words, (curb_IntSlice){permits, (size_t)count - 3});
+  curb_Pass passes[count];
+  Wallet wallet = {.permits = permits, .passes = passes};
+  for (int i = 3; i < count; i++) add_permit(&wallet, words[i]);
+  curb_Query query = read_query(words, (curb_IntSlice){permits, wallet.permit_count});
+  curb_PassSlice shown = {passes, wallet.pass_count};
 
   curb_TimeZone zone = make_zone();
-  curb_AnswerOrProblem answer = curb_Curb_check(&block, &zone, &query);
+  curb_AnswerOrProblem answer = curb_Curb_check_with_passes(&block, &zone, &query, shown);
   curb_drop_TimeZone(&zone);
-  if (answer.kind != curb_AnswerOrProblem_ok) refuse(describe(answer.failed));
+  if (answer.kind != curb_AnswerOrProblem_ok) refuse(describe(answer.failed, shown));
 
   printf("Here: ");
   print_stay(answer.ok.stay, query.arrival);
@@ -188,19 +211,23 @@ static void check(int count, char **words) {
 static void search(int count, char **words) {
   if (count < 4) refuse("too few arguments");
   int64_t permits[count];
+  curb_Pass passes[count];
+  Wallet wallet = {.permits = permits, .passes = passes};
   curb_Space taken[count];
-  size_t permit_count = 0, taken_count = 0;
+  size_t taken_count = 0;
   for (int i = 4; i < count; i++) {
-    if (isalpha((unsigned char)words[i][0])) permits[permit_count++] = read_permit(words[i]);
+    if (isalpha((unsigned char)words[i][0])) add_permit(&wallet, words[i]);
     else taken[taken_count++] = read_space(words[i]);
   }
-  curb_Query query = read_query(words, (curb_IntSlice){permits, permit_count});
+  curb_Query query = read_query(words, (curb_IntSlice){permits, wallet.permit_count});
+  curb_PassSlice shown = {passes, wallet.pass_count};
   int64_t minutes = read_number(words[3], "the need is a whole number of minutes");
 
   curb_TimeZone zone = make_zone();
-  curb_OffersOrProblem offers = curb_Curb_search(&block, &zone, &query, minutes, (curb_SpaceSlice){taken, taken_count});
+  curb_OffersOrProblem offers =
+    curb_Curb_search_with_passes(&block, &zone, &query, minutes, (curb_SpaceSlice){taken, taken_count}, shown);
   curb_drop_TimeZone(&zone);
-  if (offers.kind != curb_OffersOrProblem_ok) refuse(describe(offers.failed));
+  if (offers.kind != curb_OffersOrProblem_ok) refuse(describe(offers.failed, shown));
 
   if (offers.ok.soonest.is_some) {
     curb_Soonest soonest = offers.ok.soonest.value;

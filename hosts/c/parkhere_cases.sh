@@ -43,3 +43,17 @@ ask search 1000 450 '2027-01-06 09:00' 0
 ask search 1000 450 '2027-01-06 09:00' 180 0..500 900..900
 ask search 1000 450 '2027-01-06 09:00' 180 0-500
 ask search 1000 450 '2027-01-06 09:00:61' 180
+
+# Permits that run out, on any second, in both questions.
+ask 2000 450 '2027-01-06 09:00' 'resident@2027-01-06 15:00'
+ask 2000 450 '2027-01-06 09:00' 'resident@2027-01-06 10:00'
+ask 2000 450 '2027-01-06 09:00' 'resident@2027-01-06 15:00' 'resident@2027-01-06 12:00'
+ask 500 450 '2027-01-06 09:00' 'commercial@2027-01-06 10:15:30'
+ask 500 450 '2027-01-06 09:00' 'commercial@2027-01-06 13:00' resident
+ask search 2000 450 '2027-01-06 09:00' 361 'resident@2027-01-06 15:00'
+ask search 2000 450 '2027-01-06 09:00' 180 6000..8000 'resident@2027-01-06 15:00' '1200..6000@2027-01-06 12:00'
+
+ask 2000 450 '2027-01-06 09:00' 'resident@2027-01-06 15:00' commercial 'mover@1969-12-31 15:59:59'
+ask search 2000 450 '2027-01-06 09:00' 0 'resident@9998-12-31 16:00:01'
+ask 2000 450 '2027-01-06 09:00' resident@
+ask 2000 450 '2027-01-06 09:00' 'mayor@2027-01-06 15:00'

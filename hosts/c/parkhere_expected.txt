@@ -25,14 +25,17 @@ Nowhere on this block allows longer.
 > 7700 450 2027-01-06 09:00
 parkhere: the vehicle has to be on the block, from 0 to 8000
 usage: parkhere POSITION_CM LENGTH_CM 'YYYY-MM-DD HH:MM' [resident] [commercial] [mover]
+                ['PERMIT@YYYY-MM-DD HH:MM[:SS]']...
 exit 2
 > 2000 450 2027-03-14 02:30
 parkhere: the clocks never show that time
 usage: parkhere POSITION_CM LENGTH_CM 'YYYY-MM-DD HH:MM' [resident] [commercial] [mover]
+                ['PERMIT@YYYY-MM-DD HH:MM[:SS]']...
 exit 2
 > 2000 450 2027-01-06 09:00 mayor
 parkhere: there's no such permit
 usage: parkhere POSITION_CM LENGTH_CM 'YYYY-MM-DD HH:MM' [resident] [commercial] [mover]
+                ['PERMIT@YYYY-MM-DD HH:MM[:SS]']...
 exit 2
 > search 1000 450 2027-01-06 09:00 180
 Soonest: Wed 2027-01-06 09:00, from 60.00 to 80.00 m. At 60.00 m: until Tue 2027-01-19 06:00 (street sweeping)
@@ -64,20 +67,61 @@ Here: nothing in the next 60 days
 > search 1000 450 2027-01-06 09:00 0
 parkhere: the need has to be from a minute to 60 days
 usage: parkhere search POSITION_CM LENGTH_CM 'YYYY-MM-DD HH:MM[:SS]' MINUTES [resident] [commercial] [mover]
-                       ['FROM_CM..TO_CM[@YYYY-MM-DD HH:MM[:SS]]']...
+                       ['PERMIT@YYYY-MM-DD HH:MM[:SS]']... ['FROM_CM..TO_CM[@YYYY-MM-DD HH:MM[:SS]]']...
 exit 2
 > search 1000 450 2027-01-06 09:00 180 0..500 900..900
 parkhere: taken space 2 is empty or backward, or its time is out of range
 usage: parkhere search POSITION_CM LENGTH_CM 'YYYY-MM-DD HH:MM[:SS]' MINUTES [resident] [commercial] [mover]
-                       ['FROM_CM..TO_CM[@YYYY-MM-DD HH:MM[:SS]]']...
+                       ['PERMIT@YYYY-MM-DD HH:MM[:SS]']... ['FROM_CM..TO_CM[@YYYY-MM-DD HH:MM[:SS]]']...
 exit 2
 > search 1000 450 2027-01-06 09:00 180 0-500
 parkhere: can't read that space
 usage: parkhere search POSITION_CM LENGTH_CM 'YYYY-MM-DD HH:MM[:SS]' MINUTES [resident] [commercial] [mover]
-                       ['FROM_CM..TO_CM[@YYYY-MM-DD HH:MM[:SS]]']...
+                       ['PERMIT@YYYY-MM-DD HH:MM[:SS]']... ['FROM_CM..TO_CM[@YYYY-MM-DD HH:MM[:SS]]']...
 exit 2
 > search 1000 450 2027-01-06 09:00:61 180
 parkhere: the clocks never show that time
 usage: parkhere search POSITION_CM LENGTH_CM 'YYYY-MM-DD HH:MM[:SS]' MINUTES [resident] [commercial] [mover]
-                       ['FROM_CM..TO_CM[@YYYY-MM-DD HH:MM[:SS]]']...
+                       ['PERMIT@YYYY-MM-DD HH:MM[:SS]']... ['FROM_CM..TO_CM[@YYYY-MM-DD HH:MM[:SS]]']...
+exit 2
+> 2000 450 2027-01-06 09:00 resident@2027-01-06 15:00
+Here: until Wed 2027-01-06 15:00 (two-hour limit)
+Longer from 60.00 to 80.00 m. At 60.00 m: until Tue 2027-01-19 06:00 (street sweeping)
+> 2000 450 2027-01-06 09:00 resident@2027-01-06 10:00
+Here: until Wed 2027-01-06 11:00 (two-hour limit)
+Longer from 60.00 to 80.00 m. At 60.00 m: until Tue 2027-01-19 06:00 (street sweeping)
+> 2000 450 2027-01-06 09:00 resident@2027-01-06 15:00 resident@2027-01-06 12:00
+Here: until Wed 2027-01-06 15:00 (two-hour limit)
+Longer from 60.00 to 80.00 m. At 60.00 m: until Tue 2027-01-19 06:00 (street sweeping)
+> 500 450 2027-01-06 09:00 commercial@2027-01-06 10:15:30
+Here: until Wed 2027-01-06 10:15:30 (loading zone)
+Longer from 12.00 to 80.00 m. At 12.00 m: until Wed 2027-01-06 11:00 (two-hour limit)
+> 500 450 2027-01-06 09:00 commercial@2027-01-06 13:00 resident
+Here: until Thu 2027-01-07 07:00 (loading zone)
+Longer from 12.00 to 80.00 m. At 12.00 m: until Tue 2027-01-19 06:00 (street sweeping)
+> search 2000 450 2027-01-06 09:00 361 resident@2027-01-06 15:00
+Soonest: Wed 2027-01-06 09:00, from 60.00 to 80.00 m. At 60.00 m: until Tue 2027-01-19 06:00 (street sweeping)
+Here: Wed 2027-01-06 16:00, until Thu 2027-01-07 08:00 (two-hour limit)
+> search 2000 450 2027-01-06 09:00 180 6000..8000 resident@2027-01-06 15:00 1200..6000@2027-01-06 12:00
+Soonest: Wed 2027-01-06 12:00, from 12.00 to 60.00 m. At 20.00 m: until Wed 2027-01-06 15:00 (two-hour limit)
+Here: Wed 2027-01-06 12:00, until Wed 2027-01-06 15:00 (two-hour limit)
+> 2000 450 2027-01-06 09:00 resident@2027-01-06 15:00 commercial mover@1969-12-31 15:59:59
+parkhere: the time of timed permit 2 (mover) is out of range
+usage: parkhere POSITION_CM LENGTH_CM 'YYYY-MM-DD HH:MM' [resident] [commercial] [mover]
+                ['PERMIT@YYYY-MM-DD HH:MM[:SS]']...
+exit 2
+> search 2000 450 2027-01-06 09:00 0 resident@9998-12-31 16:00:01
+parkhere: the time of timed permit 1 (resident) is out of range
+usage: parkhere search POSITION_CM LENGTH_CM 'YYYY-MM-DD HH:MM[:SS]' MINUTES [resident] [commercial] [mover]
+                       ['PERMIT@YYYY-MM-DD HH:MM[:SS]']... ['FROM_CM..TO_CM[@YYYY-MM-DD HH:MM[:SS]]']...
+exit 2
+> 2000 450 2027-01-06 09:00 resident@
+parkhere: can't read that time
+usage: parkhere POSITION_CM LENGTH_CM 'YYYY-MM-DD HH:MM' [resident] [commercial] [mover]
+                ['PERMIT@YYYY-MM-DD HH:MM[:SS]']...
+exit 2
+> 2000 450 2027-01-06 09:00 mayor@2027-01-06 15:00
+parkhere: there's no such permit
+usage: parkhere POSITION_CM LENGTH_CM 'YYYY-MM-DD HH:MM' [resident] [commercial] [mover]
+                ['PERMIT@YYYY-MM-DD HH:MM[:SS]']...
 exit 2

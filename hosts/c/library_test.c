@@ -92,6 +92,43 @@ static void test_bad_search(void) {
   // The reasons that callers already know keep their numbers.
   EXPECT(curb_Problem_bad_curb == 0 && curb_Problem_bad_sign == 1);
   EXPECT(curb_Problem_bad_vehicle == 2 && curb_Problem_bad_times == 3);
+  EXPECT(curb_Problem_bad_need == 4 && curb_Problem_bad_space == 5);
+}
+
+// A daemon from before passes may list a query's fields in order, or set them over whatever was there.
+static void test_a_query_needs_no_new_field(void) {
+  curb_Sign sign = two_hours(0, 500);
+  curb_Curb curb = {.length = 1000, .signs = {&sign, 1}};
+  curb_Query listed = {0, 450, {NULL, 0}, nine_am, nine_am + DAY}, set;
+  memset(&set, 0xff, sizeof set);
+  set.position = 0;
+  set.length = 450;
+  set.permits = listed.permits;
+  set.arrival = nine_am;
+  set.horizon = nine_am + DAY;
+  EXPECT(ask(curb, listed).stay.departure == nine_am + 2 * HOUR);
+  EXPECT(ask(curb, set).stay.departure == nine_am + 2 * HOUR);
+}
+
+static void test_passes(void) {
+  const int64_t resident = 7;
+  curb_Sign sign = two_hours(0, 500);
+  sign.lifted_by = (curb_IntSlice){&resident, 1};
+  curb_Curb curb = {.length = 1000, .signs = {&sign, 1}};
+  curb_Query query = car_at(0);
+  curb_Pass passes[] = {{.permit = resident, .runs_out = nine_am + 6 * HOUR}, {.permit = 8, .runs_out = -1}};
+  curb_PassSlice good = {passes, 1}, bad = {passes, 2};
+
+  curb_AnswerOrProblem answer = curb_Curb_check_with_passes(&curb, &zone, &query, good);
+  EXPECT(answer.kind == curb_AnswerOrProblem_ok && answer.ok.stay.departure == nine_am + 6 * HOUR);
+  curb_OffersOrProblem offers = curb_Curb_search_with_passes(&curb, &zone, &query, 360, (curb_SpaceSlice){0}, good);
+  EXPECT(offers.kind == curb_OffersOrProblem_ok && offers.ok.here.value.start == nine_am);
+
+  answer = curb_Curb_check_with_passes(&curb, &zone, &query, bad);
+  EXPECT(answer.kind == curb_AnswerOrProblem_failed && answer.failed.kind == curb_Problem_bad_pass);
+  offers = curb_Curb_search_with_passes(&curb, &zone, &query, 360, (curb_SpaceSlice){0}, bad);
+  EXPECT(offers.kind == curb_OffersOrProblem_failed && offers.failed.kind == curb_Problem_bad_pass);
+  EXPECT(answer.failed.bad_pass == 1 && offers.failed.bad_pass == 1);
 }
 
 static void *ask_repeatedly(void *curb) {
@@ -175,6 +212,8 @@ int main(void) {
   test_bad_zone();
   test_bad_input();
   test_bad_search();
+  test_a_query_needs_no_new_field();
+  test_passes();
   test_threads_share_a_curb_and_a_zone();
   test_long_curb(20, 4);
   test_long_curb(1000, 4);

@@ -83,6 +83,21 @@ static void test_bays_that_are_passed_cost_little(void) {
   EXPECT(last.seconds < 10 * first.seconds);
 }
 
+// The days until a pass runs out are skipped. Following them would take most of a second.
+static void test_a_long_pass_costs_little(void) {
+  curb_Sign limit = {.rule = {.kind = curb_Rule_limit, .limit = 120}, .to = 450, .schedule = {.hours = {&daytime, 1}},
+                     .lifted_by = {&resident, 1}};
+  curb_Curb curb = {.length = 450, .signs = {&limit, 1}};
+  curb_Query query = {.length = 450, .arrival = nine_am, .horizon = curb_max_time};
+  curb_Pass pass = {.permit = resident, .runs_out = curb_max_time - WEEK};
+
+  double start = processor_seconds();
+  curb_AnswerOrProblem answer = curb_Curb_check_with_passes(&curb, &zone, &query, (curb_PassSlice){&pass, 1});
+  EXPECT(processor_seconds() - start < 0.010);
+  EXPECT(answer.kind == curb_AnswerOrProblem_ok && answer.ok.stay.sign.is_some);
+  EXPECT(answer.ok.stay.departure >= pass.runs_out);
+}
+
 // ---- Random blocks ----
 
 static int below(int bound) {
@@ -243,6 +258,7 @@ int main(void) {
 
   test_two_hours_in_a_bay_with_the_farthest_horizon();
   test_bays_that_are_passed_cost_little();
+  test_a_long_pass_costs_little();
   test_time_after_the_answer_costs_little();
   test_a_month_is_searched_in_milliseconds();
   test_near_misses_are_searched_in_milliseconds();

@@ -151,10 +151,19 @@ fn Search.add_sign(
     invariant from <= edge and (edge <= to or edge == from)
 
     piece = piece_at(@visit.signs, posted, index, edge, to)
-    too_long = piece.in_force.starts_over(allowance, @need)
+
+    // A stay that's too long only breaks the sign if it reaches a second that no permit lifts.
+    if piece.in_force.first_from(lifted_until) is some(unlifted) {
+      too_long = piece.in_force.starts_over(allowance, @need)
+      block(edit obstacles, edge, piece.to, too_long, max(0, unlifted - @need + 1))
+    }
+
     prove every point in edge..piece.to {
       every start in period.from..max_time {
-        too_long.has(start) == @is_broken(sign, point, start, period)
+        @is_broken(sign, point, start, period)
+          == (piece.in_force.count(start, start + @need) > allowance
+            and piece.in_force.first_from(lifted_until) is some(first)
+            and first < start + @need)
       }
     } by {
       in_force_by_law(piece.in_force, @visit, posted, index, point, period)
@@ -167,11 +176,6 @@ fn Search.add_sign(
         start,
         start + @need,
       )
-    }
-
-    // A stay that's too long only breaks the sign if it reaches a second that no permit lifts.
-    if piece.in_force.first_from(lifted_until) is some(unlifted) {
-      block(edit obstacles, edge, piece.to, too_long, max(0, unlifted - @need + 1))
     }
 
     edge = piece.to

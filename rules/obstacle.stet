@@ -194,7 +194,17 @@ fn block(edit obstacles: List<Obstacle>, from: Int, to: Int, starts: Timeline, e
     }
   }
 
-  for span in starts.spans {
+  for index, span in starts.spans {
+    invariant every point: Int {
+      every start: Time {
+        is_blocked(obstacles, point, start)
+          == (is_blocked(old obstacles, point, start)
+            or (from <= point < to
+              and earliest <= start
+              and any done in starts.spans[..index] { done.from <= start < done.to }))
+      }
+    }
+
     if span.to <= earliest { continue }
     obstacles.push(Obstacle { from, to, starts: Span { ..span, from: max(span.from, earliest) } })
   }

@@ -279,6 +279,17 @@ pub proof fn count_over_phase(
   }
 }
 
+// With no passes, a permit lifts the signs that name it for good, and all others have to be obeyed.
+pub proof fn permits_last_for_good(visit: Visit, sign: Sign, point: Int, departure: Time) {
+  require visit.passes.size == 0, is_sound(sign)
+
+  spec neighbors = signs_at(visit.signs, point)
+  claim breaks(visit, sign, point, departure)
+    == (sign.from <= point < sign.to
+      and (every permit in visit.permits { not sign.lifted_by.has(permit) })
+      and not obeys(sign, neighbors, visit.zone, visit.arrival, departure))
+}
+
 pub proof fn leaving_early_is_legal(visit: Visit, point: Int, early: Time, late: Time) {
   require early <= late
   claim every sign in visit.signs {

@@ -171,11 +171,15 @@ fn Visit.deadline(self, sign: Sign, neighbors: [Sign], horizon: Time) -> Time {
   lifted_until = @lifted_until(sign)
   if lifted_until >= horizon { return horizon }
 
-  // A pass that runs out first costs the driver nothing, and one that runs out later buys no fresh
-  // allowance.
-  unaided = sign.deadline(neighbors, @zone, @arrival, horizon)
-  if lifted_until <= unaided { return unaided }
-  sign.next_in_force(neighbors, @zone, lifted_until, horizon)
+  // This comes first, so that a sign that's always set aside isn't followed while it's lifted.
+  var earliest = @arrival
+  if lifted_until > @arrival {
+    earliest = sign.next_in_force(neighbors, @zone, lifted_until, horizon)
+    if earliest == horizon { return horizon }
+  }
+
+  // A limit counts from the arrival, so a pass neither cuts it short nor buys a fresh allowance.
+  max(earliest, sign.deadline(neighbors, @zone, @arrival, horizon))
 }
 
 // Returns when the last of the permits that lift a sign runs out, or 0 if none does lift it.

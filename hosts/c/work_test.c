@@ -83,11 +83,12 @@ static void test_bays_that_are_passed_cost_little(void) {
   EXPECT(last.seconds < 10 * first.seconds);
 }
 
-// The days until a pass runs out are skipped. Following them would take most of a second.
+// The days until a pass runs out are skipped, even for a ban that's set aside on all of them. Following them
+// would take most of a second.
 static void test_a_long_pass_costs_little(void) {
-  curb_Sign limit = {.rule = {.kind = curb_Rule_limit, .limit = 120}, .to = 450, .schedule = {.hours = {&daytime, 1}},
-                     .lifted_by = {&resident, 1}};
-  curb_Curb curb = {.length = 450, .signs = {&limit, 1}};
+  Block block = block_of_bays(1);
+  block.signs[0].lifted_by = (curb_IntSlice){&resident, 1};
+  curb_Curb curb = {.length = 450, .signs = {block.signs, block.count}};
   curb_Query query = {.length = 450, .arrival = nine_am, .horizon = curb_max_time};
   curb_Pass pass = {.permit = resident, .runs_out = curb_max_time - WEEK};
 

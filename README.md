@@ -19,6 +19,15 @@ Longer from 12.00 to 80.00 m. At 12.00 m: until Wed 2027-01-06 11:00 (two-hour l
 
 That [small caller](hosts/c/parkhere.c) has a block with a loading zone, a two-hour limit, street
 sweeping, a moving-day closure and a holiday. Add `resident`, `commercial` or `mover` to show a permit.
+A permit may say when it runs out, here and in a search.
+
+```sh
+out/parkhere 2000 450 '2027-01-06 09:00' 'resident@2027-01-06 15:00'
+```
+```text
+Here: until Wed 2027-01-06 15:00 (two-hour limit)
+Longer from 60.00 to 80.00 m. At 60.00 m: until Tue 2027-01-19 06:00 (street sweeping)
+```
 
 To search, give it the minutes that you need, and then any permits and taken spaces. A space may say
 when it's free again. The small caller's horizon is always 60 days after the arrival.
@@ -46,9 +55,10 @@ int main(void) {
   curb_TimeZoneOrBadTimeZone zone = curb_TimeZone_new((curb_Bytes){(const uint8_t *)tz, strlen(tz)});
   if (zone.kind != curb_TimeZoneOrBadTimeZone_ok) return 1;  // zone.failed says what was wrong.
 
+  const int64_t resident = 1;  // Permits are your own numbers.
   curb_Hours daytime = {.days = curb_weekdays, .start = 8 * 60, .end = 18 * 60};
   curb_Sign two_hours = {.rule = {.kind = curb_Rule_limit, .limit = 120}, .from = 0, .to = 6000,
-                         .schedule = {.hours = {&daytime, 1}}};
+                         .schedule = {.hours = {&daytime, 1}}, .lifted_by = {&resident, 1}};
   curb_Curb curb = {.length = 8000, .signs = {&two_hours, 1}};
 
   int64_t now = 1799254800;  // A Wednesday, at 9:00.
@@ -69,6 +79,19 @@ int main(void) {
     printf("Here in %ld minutes\n", (long)(offers.ok.here.value.start - now) / 60);
   }
 
+  // Ask both again, with a resident's permit that runs out at 15:00.
+  curb_Pass day_pass = {.permit = resident, .runs_out = now + 6 * 3600};
+  curb_PassSlice passes = {&day_pass, 1};
+  answer = curb_Curb_check_with_passes(&curb, &zone.ok, &car, passes);
+  if (answer.kind != curb_AnswerOrProblem_ok) return 1;
+  printf("%ld minutes\n", (long)(answer.ok.stay.departure - now) / 60);  // 360 minutes
+
+  offers = curb_Curb_search_with_passes(&curb, &zone.ok, &car, 180, (curb_SpaceSlice){&taken, 1}, passes);
+  if (offers.kind != curb_OffersOrProblem_ok) return 1;
+  if (offers.ok.here.is_some) {  // Here in 0 minutes
+    printf("Here in %ld minutes\n", (long)(offers.ok.here.value.start - now) / 60);
+  }
+
   curb_drop_TimeZone(&zone.ok);
 }
 ```
@@ -81,6 +104,10 @@ int main(void) {
   start at which any position serves, with the nearest that does and the stretch around it. `here` is the
   earliest at which the query's own position does. Each has the stay from its start, and is absent if
   nothing fits it.
+- A permit in the query's `permits` never runs out. One that does is a *pass*, and goes to a `_with_passes`
+  call. Once it has run out, the stay ends as soon as a sign that it lifted is in force, with no fresh
+  allowance. But a driver always gets a whole limit, counted from the arrival, as they would with no pass.
+  A pass whose time is out of range is refused with `curb_Problem_bad_pass`, and its index in your passes.
 - A sign is `no_parking`, a `limit` or `free`. Where and while it's posted, it sets aside the *stricter*
   signs of lower precedence. All other signs apply together. [NOTES.md](NOTES.md) says why.
 - **Give street sweeping, closures and hydrants a higher precedence than every limit and holiday.** Any
@@ -106,6 +133,9 @@ A far horizon costs little if a sign ends the stay. If none does, a ban that's s
 followed day by day to the horizon. That takes 0.25 µs a day, or 0.7 s for `curb_max_time`, for each such
 ban at each part of the curb that's under the vehicle, or under the position that's offered.
 
+A pass that lasts for centuries costs little, since `check` skips the days that it lifts.
+The work grows with the number of passes: on 30 overlapping signs, a million took 8 s.
+
 **Give a search a near horizon.** It reads the signs day by day until it has both offers, and then the
 rest of the horizon costs only what it does above. If either offer is absent, it may read them all the
 way, even though the other was found at once. These are the times when nothing serves:
@@ -127,13 +157,18 @@ took 3 MB for a year's need, and 41 MB for a century's. The longest need, of nea
 a sign is posted, and `has_flaw` in [rules/flaw.stet](rules/flaw.stet) says which signs are wrong. None
 of them calls the code that it judges. [proved.stet](proved.stet) has the harms that are ruled out.
 
+Below, `curb_Curb_check` and `curb_Curb_search` each stand for their `_with_passes` call too.
+
 For every call of `curb_Curb_check` that gives an answer:
 
 - The vehicle's whole length is legal for every second up to the departure. One second more would break
   the sign that's named, and if none is named, the departure is the horizon.
 - A sign is posted at just the times that its dates, days, weeks, months and hours give, by the zone's
   clocks.
-- A permit lifts only the signs that name it, and showing more permits never shortens a stay.
+- A permit lifts only the signs that name it, and showing more permits, or passes that last longer, never
+  shortens a stay.
+- A pass lifts nothing from the second that it runs out, and buys no fresh allowance. Until the last pass
+  that names a sign has run out, that sign ends no stay. A permit with no time lifts its signs for good.
 - At each point of the curb, a time limit counts exactly the seconds during which it's posted and not
   set aside there.
 - The stretch fits the vehicle and allows longer, and asking again there gives the stay that it promised.
@@ -152,9 +187,10 @@ For every call of `curb_Curb_search` that isn't refused:
 
 For any input:
 
-- `curb_Curb_check` refuses exactly a bad curb, a vehicle that isn't on it, and times that are out of
-  range or out of order. It and `curb_Curb_problem` name the first thing that's wrong, and for a sign,
-  its index and a flaw that it has.
+- `curb_Curb_check` refuses exactly a bad curb, a vehicle that isn't on it, times that are out of
+  range or out of order, and a pass whose time is out of range. It and `curb_Curb_problem` name the first
+  thing that's wrong: for a sign, its index and a flaw that it has, and for a pass, its index.
+- Given no passes, a `_with_passes` call gives the same answer as the plain one.
 - `curb_Curb_search` refuses what `curb_Curb_check` does, by the same rules. Beyond that it refuses exactly
   a need that's under a minute or would end past the horizon, and then the first bad space, by its index.
 - `curb_TimeZone_new` refuses as `unreadable` exactly what Stet's zone library refuses. It refuses with
@@ -162,7 +198,7 @@ For any input:
   library would change. It accepts the rest, and keeps the offset that the library gives for every
   second up to `curb_max_time`.
 - If a TZ string with no comma is accepted, its clocks never change.
-- Given real `kind`s and enough memory, all four calls end and don't panic.
+- Given real `kind`s and enough memory, all six calls end and don't panic.
 
 The proofs stop at Stet's own libraries. They assume those libraries' claims, and take as given which
 bytes are a zone, what its offsets are, and which date a day is.
@@ -180,6 +216,7 @@ bytes are a zone, what its offsets are, and which date a day is.
 - That a far horizon costs little if a sign ends the stay, by timing random blocks. No claim limits the work.
 - That a month's search of 30 signs and 20 taken spaces takes a few milliseconds, and that the time after
   its offers costs little, by timing those too. The other figures for searches were measured by hand.
+- That a long pass costs a check little, by timing one.
 - The calls from C, and sharing a curb and a zone between threads, by test/hosts.sh.
 
 A `kind` that doesn't exist is checked for on every call. Your pointers and sizes are trusted.
@@ -189,4 +226,5 @@ centimeter of random curbs, around changes of the clocks and ends of months. It 
 minute for up to a day and a half, 1,600 by the half hour for up to six weeks, with 72-hour limits and
 counts that run over weekends, and 800 by the second for up to ten minutes. It also compares whole
 searches with asking `curb_Curb_check` at every position, for one start after another: by the second,
-by the minute, and every six hours over several months.
+by the minute, and every six hours over several months. Another 9,600 answers and 3,600 searches have
+passes, which run out before, during and after their stays.

@@ -157,7 +157,8 @@ took 3 MB for a year's need, and 41 MB for a century's. The longest need, of nea
 a sign is posted, and `has_flaw` in [rules/flaw.stet](rules/flaw.stet) says which signs are wrong. None
 of them calls the code that it judges. [proved.stet](proved.stet) has the harms that are ruled out.
 
-Below, `curb_Curb_check` and `curb_Curb_search` each stand for their `_with_passes` call too.
+Below, `curb_Curb_check` and `curb_Curb_search` each stand for their `_with_passes` call too. *Legal* means
+by your signs as you ranked them, so a ban that's set aside by mistake protects nobody.
 
 For every call of `curb_Curb_check` that gives an answer:
 
@@ -167,12 +168,15 @@ For every call of `curb_Curb_check` that gives an answer:
   clocks.
 - A permit lifts only the signs that name it, and showing more permits, or passes that last longer, never
   shortens a stay.
-- A pass lifts nothing from the second that it runs out, and buys no fresh allowance. Until the last pass
-  that names a sign has run out, that sign ends no stay. A permit with no time lifts its signs for good.
+- A sign ends no stay until the last pass that names it has run out. A permit with no time lifts its signs
+  for good.
+- A pass lifts nothing from the second that it runs out, and buys no fresh allowance. But a limit counts
+  from the arrival, so a stay can outlast a pass: under "2 hours", a driver who arrives at 9:00 with a
+  pass until 10:00 is given 11:00.
 - At each point of the curb, a time limit counts exactly the seconds during which it's posted and not
   set aside there.
-- The stretch fits the vehicle and allows longer, and asking again there gives the stay that it promised.
-  No position that allows longer is nearer, and if there's any such position, a stretch is given.
+- The stretch fits the vehicle and allows longer, and asking again at its `position` gives the stay that it
+  promised. No position that allows longer is nearer, and if there's any such position, a stretch is given.
 - Ties between signs, and between stretches, are broken as [NOTES.md](NOTES.md) says.
 
 For every call of `curb_Curb_search` that isn't refused:
@@ -193,15 +197,15 @@ For any input:
 - Given no passes, a `_with_passes` call gives the same answer as the plain one.
 - `curb_Curb_search` refuses what `curb_Curb_check` does, by the same rules. Beyond that it refuses exactly
   a need that's under a minute or would end past the horizon, and then the first bad space, by its index.
-- `curb_TimeZone_new` refuses as `unreadable` exactly what Stet's zone library refuses. It refuses with
-  `no_summer_dates` exactly the TZ strings that have no comma, and so no dates, but whose clocks that
-  library would change. It accepts the rest, and keeps the offset that the library gives for every
-  second up to `curb_max_time`.
-- If a TZ string with no comma is accepted, its clocks never change.
+- `curb_TimeZone_new` refuses just two things: what Stet's zone library can't read (`unreadable`), and a TZ
+  string with no dates whose clocks that library would change anyway (`no_summer_dates`). "No dates" here
+  means no comma. If a string with no dates is accepted, its clocks never change.
+- An accepted zone shows the same time as that library does, at every second up to `curb_max_time`.
 - Given real `kind`s and enough memory, all six calls end and don't panic.
 
 The proofs stop at Stet's own libraries. They assume those libraries' claims, and take as given which
-bytes are a zone, what its offsets are, and which date a day is.
+bytes are a zone, what its offsets are, and which date a day is. Nor do they cover the small caller, whose
+reading and printing of local times is only tested.
 
 ## What's only tested
 

@@ -74,3 +74,50 @@ README.md or NOTES.md names each of these. I tried them, and they could hurt a u
   library is the one that's right.
 - The small caller with times that are skipped, malformed or at the ends of the range, passes that end a
   second either side of a sign, and the largest numbers. The README's examples print what it says.
+
+## 7 January 2027, again, at b62a0ac
+
+I looked where the review above didn't, and found no new bug. The code hasn't changed, so its two bugs
+are still open.
+
+**Its bug 2 doesn't need a pass,** so try a fix on this too. Take the same block and query, with the
+resident's permit in `permits`. Add a ban of precedence 4 on the whole block, which starts a week before
+`curb_max_time`. `curb_Curb_check` took 12 s for 20 bays and 56 s for 100, though that sign ends the stay.
+
+### For the owner to decide
+
+- **Closures that have ended still slow a far horizon.** README.md says to add closures to the array, and
+  doesn't say to take them out. On 80 m with a two-hour limit, a resident is at 3000, arrives at 1799254800,
+  and has the horizon `curb_max_time`. Closure `i` is 15 m from `i * 37 % 6500`, and lasted nine hours from
+  `i` days before the arrival. A check took microseconds with none, 0.7 s with 100, 3.5 s with 400, and 56 s
+  with 1,600. On a like block, a search took as long as a check. The answers are right, and with a 30-day
+  horizon those 1,600 take 6 ms. I don't call it a bug, since it takes years of closures on one block.
+- **An undamaged zone file can have run out.** `zic -r @1600000000/@1790000000` makes a file for Los Angeles
+  that ends in September 2026. It's accepted, and keeps summer time for good, as NOTES.md says. Under a
+  daily ban from 6:00 to 8:00, a driver who arrives at 7:30 on 6 January 2027 may stay until 5:00 the next
+  day. Should a file be refused if it has no yearly rule and ends in summer time?
+- **`UTC-8` and `UTC-08:00` are accepted, and mean eight hours *ahead* of UTC.** That's right by POSIX, but an
+  operator in San Francisco could well write them. The same driver is then told 14:00, and not "no parking".
+  README.md could warn of it.
+- **A daemon that uses one heap for every `curb_TRY` loses its zone when a call stops.** I made the zone
+  with a heap, and stopped a check on that heap with a bad `kind`. Later calls on it gave `curb_HEAP_LOST`,
+  and a check on a fresh heap with that zone crashed the process. curb_rt.h says that the zone is lost, but
+  README.md recommends `curb_TRY` and doesn't.
+
+### What else I tried, and found right
+
+- 3,064 made-up TZ strings, with all three kinds of date and changes up to 167 hours from midnight, against
+  a model of my own at 465,000 seconds. Also files of version 1, padded and doubled files, and 60,000
+  with up to four bytes damaged, none of which stopped the call or took over 6 ms.
+- Running out of memory inside `curb_TRY`, at 85,000 points in checks, searches and making a zone, on a thread
+  with little more than `curb_stet_stack`, and again under the address and undefined-behavior sanitizers.
+  Nothing leaked, and every call that returned gave the usual answer. The header compiles as C99 and C++.
+- 100,000 random checks and as many searches, on this release and the one from before passes (3024dec).
+  The answers were the same, and the times were within 2%, as the ticket asks.
+- 20,000 searches with horizons of up to three years and needs of up to six months, many with passes,
+  against checks at each offer's start and before it. The times were the same with the block mirrored, its
+  signs cut in two, doubled and reversed, and everything moved 7,600 years on.
+- Random blocks with taken spaces and passes, and a year's horizon. The slowest call took 12 ms with 100
+  signs, and 0.3 s with 1,000.
+- The small caller with odd spellings of times and spaces, a space that's free just in time for the
+  horizon, and 50,000 spaces.

@@ -1,13 +1,5 @@
 # Notes
 
-## Open question
-
-**Should a permit that runs out early in a stay cut a time limit short?** The ticket "Let a permit run
-out" says that the stay then ends as soon as a sign that the permit lifted is in force. Under "2 hours",
-a driver who arrives at 9:00 with a pass that ends at 10:00 would have to leave at 10:00, and at 11:00 if
-they hid it. That breaks rules 2 and 3, so the library gives 11:00. It differs from the ticket only where
-a limit hasn't been used up by the time that the permit runs out.
-
 ## Rules that must always hold
 
 1. If I leave by the time that I'm given, my whole vehicle was legal for every minute of my stay.
@@ -59,9 +51,9 @@ a limit hasn't been used up by the time that the permit runs out.
 - No permit lifts a taken space, and no sign sets one aside. A vehicle may touch one.
 - A taken space's time may be any from 0 to `max_time`. If it isn't after the arrival, the space is
   free. A bad space is refused even if it's free already, or lies off the curb.
-- A limit counts from the arrival, even while a permit lifts it, so there's no fresh allowance when that
-  runs out. The stay ends at the first second at which the sign is in force, is used up and isn't lifted.
-  A ban is used up from the start.
+- A limit counts from the arrival, even while a permit lifts it, so a pass that runs out neither cuts it
+  short nor buys a fresh allowance. The stay ends at the first second at which the sign is in force, is
+  used up and isn't lifted. A ban is used up from the start.
 - A permit's time may be any from 0 to `max_time`. If it isn't after the arrival, or the start that a
   search offers, the permit counts as not shown. A bad time is refused even if no sign names the permit.
 - If several permits lift a sign, or one is shown twice, it's lifted until the last of them runs out.

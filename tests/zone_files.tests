@@ -1,14 +1,18 @@
 // Gives TimeZone.new real files, whole, cut short and damaged. Those in zones/ are
-// America/Los_Angeles and right/UTC from IANA's database 2025b, which is in the public domain.
+// America/Los_Angeles and right/UTC from IANA's database 2025b, which is in the public domain. Two
+// are Los Angeles from `zic -r @1600000000/@1790000000` and `zic -r @1600000000/@1799000000`.
 
 import tzdata
 import /curb { Curb, Query }
 import /rules/clock { TimeZone, max_time }
-import /rules/helpers { at }
+import /rules/helpers { at, daily }
+import /rules/schedule { Schedule }
 import /rules/sign { Sign }
 
 const los_angeles: [u8] = embed "zones/los_angeles.tzif"
 const leap_seconds: [u8] = embed "zones/leap_seconds.tzif"
+const ends_in_summer: [u8] = embed "zones/ends_in_summer.tzif"
+const ends_in_winter: [u8] = embed "zones/ends_in_winter.tzif"
 
 // Where the parts of Los Angeles's file begin. What comes before `header` is only for old readers.
 const header = 1042
@@ -36,6 +40,25 @@ test "a file gives its listed changes, and then its yearly rule" {
 // Many have no yearly rule, though their clocks used to change.
 test "every file in IANA's database is accepted" {
   for name in tzdata.names() { expect TimeZone.new(file_of(name)) succeeds }
+}
+
+test "with Los Angeles's whole file, a driver who arrives during a ban in January may not park" {
+  ban = Sign { rule: :no_parking, from: 0, to: 8000, schedule: Schedule { hours: [daily(6, 8)] } }
+  arrival = at("2027-01-06 15:30")  // The clocks show 7:30.
+  car = Query { position: 0, length: 450, arrival, horizon: arrival + 30 * 86_400 }
+  expect Curb { length: 8000, signs: [ban] }.check(TimeZone.new(los_angeles), car).stay.departure
+    == arrival
+}
+
+test "a file that doesn't close with a TZ string is refused, even if it lists no summer time" {
+  file = each(
+    copy ends_in_summer,
+    copy ends_in_winter,
+    concat([los_angeles[..yearly_rule], "\n"]),
+    file_of("UTC").replace("\nUTC0\n", "\n\n"),
+    with_byte(los_angeles[..header], 4, 0),  // This is of version 1.
+  )
+  expect TimeZone.new(file) fails :no_summer_dates
 }
 
 test "a file whose yearly rule has no dates is unreadable, so they aren't guessed there either" {

@@ -37,7 +37,7 @@ test "a file gives its listed changes, and then its yearly rule" {
   expect city.reading(change).offset == -7 * 3600
 }
 
-// Many have no yearly rule, though their clocks used to change.
+// Many close with a string that has no summer time, though their clocks used to change.
 test "every file in IANA's database is accepted" {
   for name in tzdata.names() { expect TimeZone.new(file_of(name)) succeeds }
 }
@@ -59,6 +59,34 @@ test "a file that doesn't close with a TZ string is refused, even if it lists no
     with_byte(los_angeles[..header], 4, 0),  // This is of version 1.
   )
   expect TimeZone.new(file) fails :no_summer_dates
+}
+
+// How a whole file is left with nothing to say of the time after its listed changes, if it is.
+type Loss = nothing | closing_string | version
+
+fn Loss.apply(self, file: [u8]) -> List<u8> {
+  match self {
+    :nothing => copy file
+    :closing_string => concat([file[..file.size - 1].cut_last('\n').0, "\n\n"])
+    :version => with_byte(file, 4, 0)
+  }
+}
+
+// The zone library ignores what follows a file, so that can neither mend one nor spoil it.
+test "any city's file keeps that city's clocks for good or is refused, whatever follows it" (
+  city: u16,
+  junk: List<u8>,
+) {
+  names = tzdata.names()
+  whole = file_of(names[Int(city) % names.size])
+  loss = each(Loss.all)
+  after: [u8] = each<[u8]>("", "\n", "JST-9\n", "\nJST-9\n", los_angeles, junk)
+  file = concat([loss.apply(whole), after])
+  if loss is :nothing {
+    expect TimeZone.new(file) == TimeZone.new(whole)
+  } else {
+    expect TimeZone.new(file) fails :no_summer_dates
+  }
 }
 
 test "a file whose yearly rule has no dates is unreadable, so they aren't guessed there either" {

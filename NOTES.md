@@ -7,8 +7,10 @@
 3. My permit lifts only the restrictions that name it, and never shortens my stay.
 4. A time limit counts only the minutes during which it's in force.
 5. The stretch that I'm sent to fits my vehicle and allows longer, and no nearer one does.
-6. The library never guesses the dates on which my city's clocks change.
-7. A readable zone that gives its dates, or has no summer time, is accepted and keeps its own clocks.
+6. The library never guesses the dates on which my city's clocks change, or what they do after its
+   zone's dates run out.
+7. A readable TZ string that gives its dates, or has no summer time, is accepted and keeps its own clocks.
+   So is a readable file that closes with one.
 8. If I park where and when a search offers, the space isn't taken, and my whole vehicle is legal for
    all the time that I asked for.
 9. I never wait or walk for nothing: no earlier start would do, no nearer position serves at that
@@ -43,8 +45,9 @@
   vehicle, then the times, and then the first permit whose time is out of range. A search then blames the
   need, and then the first bad taken space. Of a sign's flaws, it gives the first that `curb_Flaw` lists.
 - A zone's file that's cut short, or that counts leap seconds, is refused.
-- A zone's file with no yearly rule keeps its last offset for good. One whose yearly rule names a
-  summer time but gives no dates is refused as `unreadable`, and not with `no_summer_dates`.
+- A zone's file whose closing string names a summer time but gives no dates is refused as `unreadable`,
+  and not with `no_summer_dates`.
+- A file's closing string is the line that follows its data. Any bytes after that line are ignored.
 - A sign or a taken space may reach past the ends of the curb. A vehicle may not.
 - A search may offer any second, whether or not it's on a sign. Under "2 hours, 8 to 18", three hours
   are first to be had at 16:00. Limits count from that start, and not while the driver waits.

@@ -119,6 +119,11 @@ int main(void) {
   that gives none, even `PST8PDT`, is refused with `curb_BadTimeZone_no_summer_dates`, so tell your
   operator to add them. A zone with no summer time, such as `JST-9`, needs none. Anything that can't be
   read, such as `CET-1CEST,M3.5.0`, is refused with `curb_BadTimeZone_unreadable`.
+- **A zone's file has to close with a TZ string,** which says what the clocks do after its listed changes.
+  One with no summer time, such as `JST-9`, is enough, and every whole file in IANA's database has one,
+  fat or slim. A file whose last line is empty, as from `zic -r` with an end, or that's of version 1, is
+  refused with `curb_BadTimeZone_no_summer_dates`, even if it lists no summer time. Tell your operator to
+  install the zone's whole file, or to give the city's TZ string in its place. Appending a line won't do.
 - The signs stay in your memory, so to add a closure, add it to your array. `curb_Curb_problem` finds a
   bad sign as you load it, though not one that lies off the curb, or whose dates miss all of its hours.
   Any number of threads may share a curb and a zone.
@@ -197,8 +202,9 @@ For any input:
 - Given no passes, a `_with_passes` call gives the same answer as the plain one.
 - `curb_Curb_search` refuses what `curb_Curb_check` does, by the same rules. Beyond that it refuses exactly
   a need that's under a minute or would end past the horizon, and then the first bad space, by its index.
-- `curb_TimeZone_new` refuses just two things: what Stet's zone library can't read (`unreadable`), and a TZ
-  string with no dates whose clocks that library would change anyway (`no_summer_dates`). "No dates" here
+- `curb_TimeZone_new` refuses just three things. What Stet's zone library can't read is `unreadable`. A file
+  in which no closing string is found gets `no_summer_dates`, and so does a TZ string with no dates whose
+  clocks that library would change anyway. Finding a file's closing string is only tested. "No dates" here
   means no comma. If a string with no dates is accepted, its clocks never change.
 - An accepted zone shows the same time as that library does, at every second up to `curb_max_time`.
 - Given real `kind`s and enough memory, all six calls end and don't panic.
@@ -214,6 +220,8 @@ reading and printing of local times is only tested.
 - That the strings which get `no_summer_dates` are just those that name a summer time, by drawing them in
   each spelling. And that the zone library guesses no dates elsewhere: a string with only some of its
   dates is unreadable, and so is a file whose yearly rule has none.
+- That the files which get `no_summer_dates` are just those with no closing string, by drawing them from
+  IANA's database: whole, with that string emptied or marked as version 1, and with other bytes after them.
 - That a file that's cut short is refused. Other damage may not be: the format has no checksum, so a
   changed byte can make another valid zone, and its answers would be wrong for your city.
 - That each constant, such as `curb_third_week`, is the bit that its name says.

@@ -13,7 +13,8 @@ pub type BadTimeZone =
   // It's neither a zone's file nor a TZ string that can be read.
   | unreadable
   // The TZ string names a summer time, but doesn't say when that starts and ends. Add the dates, as
-  // in "CET-1CEST,M3.5.0,M10.5.0/3", or pass the zone's file.
+  // in "CET-1CEST,M3.5.0,M10.5.0/3", or pass the zone's file. Or it's a file that doesn't close
+  // with a TZ string, and so can't say what the clocks do later. Pass the zone's whole file.
   | no_summer_dates
 
 // A time during which the clocks aren't changed. It begins where the one before it ends.
@@ -34,13 +35,18 @@ pub spec fn TimeZone.offset_at(self, now: Time) -> zone.OffsetSeconds {
 
 // Reads the contents of a TZif file, such as those in a zoneinfo folder, or a POSIX TZ string such
 // as "PST8PDT,M3.2.0,M11.1.0" or "JST-9". A string that names a summer time but gives no dates for
-// it, such as "CET-1CEST" or "PST8PDT", is refused with `no_summer_dates`.
+// it, such as "CET-1CEST" or "PST8PDT", is refused with `no_summer_dates`. So is a file that
+// doesn't close with a TZ string.
 export fn TimeZone.new(definition: [u8]) -> TimeZone fails BadTimeZone {
   claim never panics
   claim terminates
   claim match zone.parse_tzif(definition) {
     none => fails :unreadable
-    some(given) => if lacks_dates(definition, given) { fails :no_summer_dates } else { succeeds }
+    some(given) => if lacks_dates(definition, given) or is_file_that_runs_out(definition) {
+      fails :no_summer_dates
+    } else {
+      succeeds
+    }
   }
 
   claim if succeeds and zone.parse_tzif(definition) is some(given) {
@@ -50,6 +56,9 @@ export fn TimeZone.new(definition: [u8]) -> TimeZone fails BadTimeZone {
   }
 
   source = zone.parse_tzif(definition) else fail :unreadable
+
+  // The zone library has such a file keep its last offset for good.
+  if is_file_that_runs_out(definition) { fail :no_summer_dates }
 
   // The zone library gives such a string the dates of the United States, and doesn't say so.
   if not can_hold_dates(definition) and source.next_change(Moment.epoch()) is not none {
@@ -72,6 +81,29 @@ export fn TimeZone.new(definition: [u8]) -> TimeZone fails BadTimeZone {
   }
 
   TimeZone { eras, last_offset: offset_in(source, start) }
+}
+
+// Whether it's a zone's file with no TZ string for the time after its listed changes.
+fn is_file_that_runs_out(definition: [u8]) -> Bool {
+  definition.starts_with("TZif") and (closing_string(definition) else "").is_empty()
+}
+
+// A file of version 1 has one block of changes, and no string. Later ones have two, and then the
+// string between newlines. It needn't be the last line, since readers ignore whatever follows it.
+fn closing_string(file: [u8]) -> [u8]? {
+  if file.get(4) == 0 { return none }
+  footer = try after_block(try after_block(file, 4), 8)
+  (try footer.strip_prefix("\n")).cut('\n').0
+}
+
+// Returns what follows a header and its block, whose times have `time_size` bytes (RFC 8536, 3.2).
+fn after_block(bytes: [u8], time_size: u8) -> [u8]? {
+  flags = Int(try bytes.be32(20)) + Int(try bytes.be32(24))
+  leap_seconds = Int(try bytes.be32(28)) * (Int(time_size) + 4)
+  changes = Int(try bytes.be32(32)) * (Int(time_size) + 1)
+  offsets = Int(try bytes.be32(36)) * 6
+  names = Int(try bytes.be32(40))
+  bytes.slice(44 + changes + offsets + names + leap_seconds + flags, bytes.size)
 }
 
 // A file lists its dates, and a TZ string can only give them after a comma.

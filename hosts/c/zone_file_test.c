@@ -83,6 +83,14 @@ static void test_cut_short(void) {
   }
 }
 
+static void test_last_line_emptied(void) {
+  uint8_t *line = (uint8_t *)memrchr(file, '\n', file_size - 1) + 1, first = *line;
+  *line = '\n';
+  curb_TimeZoneOrBadTimeZone zone = read_zone(line + 1 - file);
+  *line = first;
+  EXPECT(zone.kind == curb_TimeZoneOrBadTimeZone_failed && zone.failed == curb_BadTimeZone_no_summer_dates);
+}
+
 // Damage may just make another zone, in which a limit still counts real time. A zone takes
 // milliseconds to make, so this tries only every fifth byte.
 static void test_damaged(void) {
@@ -119,5 +127,6 @@ int main(int argc, char **argv) {
 
   test_agrees_with_the_c_library();
   test_cut_short();
+  test_last_line_emptied();
   test_damaged();
 }

@@ -57,3 +57,13 @@ ask 2000 450 '2027-01-06 09:00' 'resident@2027-01-06 15:00' commercial 'mover@19
 ask search 2000 450 '2027-01-06 09:00' 0 'resident@9998-12-31 16:00:01'
 ask 2000 450 '2027-01-06 09:00' resident@
 ask 2000 450 '2027-01-06 09:00' 'mayor@2027-01-06 15:00'
+
+# The clocks show 1:00 to 2:00 twice on 7 November. The seconds on either side of that mean one moment.
+ask search 2000 450 '2027-11-07 01:15' 60 '0..8000@2027-11-07 01:45'
+ask search 2000 450 '2027-11-07 01:15' 60 '0..8000@2027-11-07 01:45' 'mover@2027-01-06 15:00'
+ask search 2000 450 '2027-11-07 00:30' 60 '0..8000@2027-11-07 01:59:59'
+ask 2000 450 '2027-11-07 01:00'
+ask 2000 450 '2027-01-06 09:00' 'resident@2027-11-07 01:30'
+ask search 2000 450 '2027-11-07 00:59:59' 60 '0..8000@2027-11-07 02:00'
+ask search 2000 450 '2027-11-07 00:59:59' 60 '0..8000@2027-11-07 02:00' 'mover@2027-01-06 15:00'
+ask 2000 450 '2027-01-06 14:30' 'resident@2027-01-06 15:00'

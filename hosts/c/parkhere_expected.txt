@@ -125,3 +125,37 @@ parkhere: there's no such permit
 usage: parkhere POSITION_CM LENGTH_CM 'YYYY-MM-DD HH:MM' [resident] [commercial] [mover]
                 ['PERMIT@YYYY-MM-DD HH:MM[:SS]']...
 exit 2
+> search 2000 450 2027-11-07 01:15 60 0..8000@2027-11-07 01:45
+parkhere: the clocks show that time twice
+usage: parkhere search POSITION_CM LENGTH_CM 'YYYY-MM-DD HH:MM[:SS]' MINUTES [resident] [commercial] [mover]
+                       ['PERMIT@YYYY-MM-DD HH:MM[:SS]']... ['FROM_CM..TO_CM[@YYYY-MM-DD HH:MM[:SS]]']...
+exit 2
+> search 2000 450 2027-11-07 01:15 60 0..8000@2027-11-07 01:45 mover@2027-01-06 15:00
+parkhere: the clocks show that time twice
+usage: parkhere search POSITION_CM LENGTH_CM 'YYYY-MM-DD HH:MM[:SS]' MINUTES [resident] [commercial] [mover]
+                       ['PERMIT@YYYY-MM-DD HH:MM[:SS]']... ['FROM_CM..TO_CM[@YYYY-MM-DD HH:MM[:SS]]']...
+exit 2
+> search 2000 450 2027-11-07 00:30 60 0..8000@2027-11-07 01:59:59
+parkhere: the clocks show that time twice
+usage: parkhere search POSITION_CM LENGTH_CM 'YYYY-MM-DD HH:MM[:SS]' MINUTES [resident] [commercial] [mover]
+                       ['PERMIT@YYYY-MM-DD HH:MM[:SS]']... ['FROM_CM..TO_CM[@YYYY-MM-DD HH:MM[:SS]]']...
+exit 2
+> 2000 450 2027-11-07 01:00
+parkhere: the clocks show that time twice
+usage: parkhere POSITION_CM LENGTH_CM 'YYYY-MM-DD HH:MM' [resident] [commercial] [mover]
+                ['PERMIT@YYYY-MM-DD HH:MM[:SS]']...
+exit 2
+> 2000 450 2027-01-06 09:00 resident@2027-11-07 01:30
+parkhere: the clocks show that time twice
+usage: parkhere POSITION_CM LENGTH_CM 'YYYY-MM-DD HH:MM' [resident] [commercial] [mover]
+                ['PERMIT@YYYY-MM-DD HH:MM[:SS]']...
+exit 2
+> search 2000 450 2027-11-07 00:59:59 60 0..8000@2027-11-07 02:00
+Soonest: Sun 2027-11-07 02:00, from 0.00 to 80.00 m. At 20.00 m: until Mon 2027-11-08 10:00 (two-hour limit)
+Here: Sun 2027-11-07 02:00, until Mon 2027-11-08 10:00 (two-hour limit)
+> search 2000 450 2027-11-07 00:59:59 60 0..8000@2027-11-07 02:00 mover@2027-01-06 15:00
+Soonest: Sun 2027-11-07 02:00, from 0.00 to 80.00 m. At 20.00 m: until Mon 2027-11-08 10:00 (two-hour limit)
+Here: Sun 2027-11-07 02:00, until Mon 2027-11-08 10:00 (two-hour limit)
+> 2000 450 2027-01-06 14:30 resident@2027-01-06 15:00
+Here: until Wed 2027-01-06 16:30 (two-hour limit)
+Longer from 60.00 to 80.00 m. At 60.00 m: until Tue 2027-01-19 06:00 (street sweeping)

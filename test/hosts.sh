@@ -12,6 +12,9 @@ compile parkhere
 sh hosts/c/parkhere_cases.sh >dist/parkhere.txt 2>&1
 diff -u hosts/c/parkhere_expected.txt dist/parkhere.txt
 
+compile local_time_test
+dist/local_time_test dist/parkhere
+
 compile library_test
 dist/library_test
 

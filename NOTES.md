@@ -17,6 +17,7 @@
    start, and if anything serves, I'm offered it.
 10. A permit lifts nothing from the second that it runs out.
 11. A permit with no time works just as before: it never runs out.
+12. A time that I give the small caller means one moment or is refused, whatever my other arguments are.
 
 ## Other rules
 

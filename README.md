@@ -40,6 +40,10 @@ Soonest: Wed 2027-01-06 10:30:15, from 60.00 to 75.00 m. At 60.00 m: until Tue 2
 Here: Wed 2027-01-06 16:00, until Thu 2027-01-07 07:00 (loading zone)
 ```
 
+A time has to mean one moment. The small caller refuses one that the clocks skip, or that they show twice,
+as they do from 1:00 to 1:59:59 on 7 November 2027. That goes for an arrival, a permit and a space, in both
+questions. It says why on standard error, and exits with 2.
+
 ## Call it
 
 Compile this in the same way. out/curb.h describes every field.
@@ -229,6 +233,8 @@ reading and printing of local times is only tested.
 - That a month's search of 30 signs and 20 taken spaces takes a few milliseconds, and that the time after
   its offers costs little, by timing those too. The other figures for searches were measured by hand.
 - That a long pass costs a check little, by timing one.
+- That the small caller refuses just the times that the clocks skip or repeat, whatever its other arguments
+  are, by drawing times from the nights on which they change.
 - The calls from C, and sharing a curb and a zone between threads, by test/hosts.sh.
 
 A `kind` that doesn't exist is checked for on every call. Your pointers and sizes are trusted.

@@ -79,18 +79,27 @@ static int64_t read_centimeters(const char *text) {
   return read_number(text, "a position or a length is a whole number");
 }
 
+// Finds the moment at which the clocks show a time in summer, or in winter, if there is one. Left to choose between
+// those, mktime would go by whichever time it was given last.
+static bool find_moment(struct tm given, bool is_summer, int64_t *moment) {
+  struct tm found = given;
+  found.tm_isdst = is_summer;
+  *moment = mktime(&found);
+  return found.tm_isdst == is_summer && found.tm_mday == given.tm_mday && found.tm_hour == given.tm_hour &&
+         found.tm_sec == given.tm_sec;
+}
+
 static int64_t read_local_time(const char *text, bool allows_seconds) {
-  struct tm given = {.tm_isdst = -1};
+  struct tm given = {0};
   const char *end = strptime(text, "%Y-%m-%d %H:%M", &given);
   if (allows_seconds && end && *end) end = strptime(end, ":%S", &given);
   if (!end || *end) refuse("can't read that time");
 
-  struct tm found = given;
-  time_t seconds = mktime(&found);
-  if (found.tm_mday != given.tm_mday || found.tm_hour != given.tm_hour || found.tm_sec != given.tm_sec) {
-    refuse("the clocks never show that time");
-  }
-  return seconds;
+  int64_t winter, summer;
+  bool in_winter = find_moment(given, false, &winter), in_summer = find_moment(given, true, &summer);
+  if (!in_winter && !in_summer) refuse("the clocks never show that time");
+  if (in_winter && in_summer) refuse("the clocks show that time twice");
+  return in_winter ? winter : summer;
 }
 
 static int64_t read_permit(const char *name) {

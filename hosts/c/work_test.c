@@ -28,14 +28,14 @@ static double processor_seconds(void) {
 }
 
 // Gives the best of three timings, each long enough for the clock to measure.
-static Timed ask(const Block *block, curb_Query query) {
+static Timed ask_with_passes(const Block *block, curb_Query query, curb_PassSlice passes) {
   curb_Curb curb = {.length = block->length, .signs = {block->signs, block->count}};
   Timed timed = {.seconds = INFINITY};
   for (int round = 0; round < 3; round++) {
     double start = processor_seconds(), spent;
     int calls = 0;
     do {
-      curb_AnswerOrProblem answer = curb_Curb_check(&curb, &zone, &query);
+      curb_AnswerOrProblem answer = curb_Curb_check_with_passes(&curb, &zone, &query, passes);
       EXPECT(answer.kind == curb_AnswerOrProblem_ok);
       timed.answer = answer.ok;
       calls++;
@@ -44,6 +44,8 @@ static Timed ask(const Block *block, curb_Query query) {
   }
   return timed;
 }
+
+static Timed ask(const Block *block, curb_Query query) { return ask_with_passes(block, query, (curb_PassSlice){0}); }
 
 // No parking in the daytime, apart from a two-hour bay of 6 m at the start of every 10 m.
 static Block block_of_bays(int bays) {
@@ -97,6 +99,29 @@ static void test_a_long_pass_costs_little(void) {
   EXPECT(processor_seconds() - start < 0.010);
   EXPECT(answer.kind == curb_AnswerOrProblem_ok && answer.ok.stay.sign.is_some);
   EXPECT(answer.ok.stay.departure >= pass.runs_out);
+}
+
+static bool is_stay(curb_Stay stay, int64_t departure, int64_t sign) {
+  return stay.departure == departure && stay.sign.is_some && stay.sign.value == sign;
+}
+
+// The ban has to be followed for 8,000 years under the vehicle, as it is for a permit with no time, but not in each bay.
+static void test_a_far_date_ends_the_stay_in_100_bays(void) {
+  const int64_t far_date = 253370160000;
+  Block block = block_of_bays(100);
+  curb_Query visitor = {.length = 450, .arrival = nine_am, .horizon = curb_max_time}, lifelong = visitor;
+  lifelong.permits = (curb_IntSlice){&resident, 1};
+  Timed no_time = ask(&block, lifelong);
+
+  Timed far_pass = ask_with_passes(&block, visitor, (curb_PassSlice){&(curb_Pass){resident, far_date}, 1});
+  EXPECT(is_stay(far_pass.answer.stay, far_date, 1) && !far_pass.answer.longer.is_some);
+  EXPECT(far_pass.seconds < 3 * no_time.seconds);
+
+  add(&block, (curb_Sign){.rule = {.kind = curb_Rule_no_parking}, .to = block.length, .precedence = 4,
+                          .schedule = {.starts = {true, far_date}}});
+  Timed far_ban = ask(&block, lifelong);
+  EXPECT(is_stay(far_ban.answer.stay, far_date, 101) && !far_ban.answer.longer.is_some);
+  EXPECT(far_ban.seconds < 3 * no_time.seconds);
 }
 
 // ---- Random blocks ----
@@ -260,6 +285,7 @@ int main(void) {
   test_two_hours_in_a_bay_with_the_farthest_horizon();
   test_bays_that_are_passed_cost_little();
   test_a_long_pass_costs_little();
+  test_a_far_date_ends_the_stay_in_100_bays();
   test_time_after_the_answer_costs_little();
   test_a_month_is_searched_in_milliseconds();
   test_near_misses_are_searched_in_milliseconds();

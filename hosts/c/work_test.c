@@ -144,6 +144,14 @@ static curb_Rule some_rule(void) {
   return (curb_Rule){.kind = curb_Rule_limit, .limit = 30 << below(10)};
 }
 
+static void shuffle(Block *block) {
+  for (size_t i = 1; i < block->count; i++) {
+    curb_Sign *other = &block->signs[below(i + 1)], sign = block->signs[i];
+    block->signs[i] = *other;
+    *other = sign;
+  }
+}
+
 // A ban with up to 60 bays in it, and a few other signs that may be temporary, in any order.
 static Block some_block(void) {
   int bays = 1 + below(60);
@@ -165,11 +173,7 @@ static Block some_block(void) {
                                          .starts = {below(2), nine_am + below(400 * DAY)}}});
   }
 
-  for (size_t i = 1; i < block.count; i++) {
-    curb_Sign *other = &block.signs[below(i + 1)], sign = block.signs[i];
-    block.signs[i] = *other;
-    *other = sign;
-  }
+  shuffle(&block);
   return block;
 }
 
@@ -194,6 +198,42 @@ static void test_time_after_the_answer_costs_little(void) {
     tried++;
   }
   EXPECT(tried >= 100);
+}
+
+// A resident could stay in any bay for good, until a far date ends that in all of them. Whatever happens on that date,
+// and whatever the hours, limits and order of the signs, the other bays should add little to the one that's asked about.
+static void test_a_far_date_costs_no_more_than_none(void) {
+  enum { PASS_RUNS_OUT, BAN_GOES_UP, BAYS_COME_DOWN, KINDS };
+  for (int i = 0; i < 8 * KINDS; i++) {
+    int bays = 20 + below(40);
+    Block block = block_of_bays(bays);
+    curb_HoursSlice usual = {&lines[below(2)], 1 + below(2)};
+    for (size_t at = 0; at < block.count; at++) block.signs[at].schedule.hours = usual;
+    for (size_t at = 1; at < block.count; at++) block.signs[at].rule.limit = 30 << below(9);
+    shuffle(&block);
+
+    curb_Query query = some_query(&block);
+    query.position = 1000 * below(bays);
+    query.permits.size = 1;
+    Timed for_good = ask(&block, query);
+    EXPECT(!for_good.answer.stay.sign.is_some);
+
+    curb_Pass pass = {.permit = resident, .runs_out = query.horizon - 400 * DAY - below(4000 * DAY)};
+    curb_IntOrNone far_date = {true, pass.runs_out};
+    if (i % KINDS == PASS_RUNS_OUT) query.permits.size = 0;
+    if (i % KINDS == BAN_GOES_UP) {
+      add(&block, (curb_Sign){.rule = {.kind = curb_Rule_no_parking}, .to = block.length, .precedence = 2 + below(3),
+                              .schedule = {.hours = {&lines[below(3)], below(2)}, .starts = far_date}});
+    }
+    for (size_t at = 0; at < block.count && i % KINDS == BAYS_COME_DOWN; at++) {
+      if (block.signs[at].rule.kind == curb_Rule_limit) block.signs[at].schedule.ends = far_date;
+    }
+    shuffle(&block);
+
+    Timed ended = ask_with_passes(&block, query, (curb_PassSlice){&pass, 1});
+    EXPECT(ended.answer.stay.sign.is_some && ended.answer.stay.departure >= pass.runs_out);
+    EXPECT(!ended.answer.longer.is_some && ended.seconds < 3 * for_good.seconds);
+  }
 }
 
 // ---- Searches ----
@@ -290,5 +330,6 @@ int main(void) {
   test_a_month_is_searched_in_milliseconds();
   test_near_misses_are_searched_in_milliseconds();
   test_time_after_the_offers_costs_little();
+  test_a_far_date_costs_no_more_than_none();
   curb_drop_TimeZone(&zone);
 }

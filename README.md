@@ -138,12 +138,20 @@ Give it one block at a time, since the work grows with the square of the number 
 they all overlap. Searching a whole curb whose signs lay four deep took 13 µs for 20 signs, 7 ms for
 1,000 and 0.7 s for 10,000.
 
-A far horizon costs little if a sign ends the stay. If none does, a ban that's set aside every day is
-followed day by day to the horizon. That takes 0.25 µs a day, or 0.7 s for `curb_max_time`, for each such
-ban at each part of the curb that's under the vehicle, or under the position that's offered.
+A far horizon costs little if the stays in the answer are short. Through a long one, a ban that's set aside
+every day is followed day by day. That takes 0.25 µs a day, or 0.7 s for `curb_max_time`, for each such ban
+at each part of the curb that's under the vehicle, or under the position that's offered. It's the same
+whether the stay lasts to the horizon or is ended by a far date, such as a lifelong pass's or a ban's start.
+So on 100 bays in a daytime ban, each of those took 0.8 s.
 
-A pass that lasts for centuries costs little, since `check` skips the days that it lifts.
-The work grows with the number of passes: on 30 overlapping signs, a million took 8 s.
+**If a far date ends the stay, some blocks cost that much for each bay.** In looking for a longer stretch,
+`check` passes a bay quickly if a sign forbids it near the start or the end of that stay, as when the same
+pass runs out there too. Any other bay may be followed all the way: one that allows longer, even if it's too
+short or isn't the nearest, or one that's only closed in between. With a ban in the year 9998 on just the
+vehicle's bay, the last of 20, a check took 17 s. A near horizon bounds all of this.
+
+The days on which a pass lifts a sign are skipped for that sign. The work grows with the number of passes:
+on 30 overlapping signs, a million took 8 s.
 
 **Give a search a near horizon.** It reads the signs day by day until it has both offers, and then the
 rest of the horizon costs only what it does above. If either offer is absent, it may read them all the
@@ -229,10 +237,11 @@ reading and printing of local times is only tested.
 - That a file that's cut short is refused. Other damage may not be: the format has no checksum, so a
   changed byte can make another valid zone, and its answers would be wrong for your city.
 - That each constant, such as `curb_third_week`, is the bit that its name says.
-- That a far horizon costs little if a sign ends the stay, by timing random blocks. No claim limits the work.
+- That the time after an answer's stays costs little, by timing random blocks. No claim limits the work.
 - That a month's search of 30 signs and 20 taken spaces takes a few milliseconds, and that the time after
   its offers costs little, by timing those too. The other figures for searches were measured by hand.
-- That a long pass costs a check little, by timing one.
+- That the days which a pass lifts are skipped, by timing one. And that a far date which ends the stay in
+  every bay costs at most three times what a permit with no time does, by timing random blocks.
 - That the small caller refuses just the times that the clocks skip or repeat, whatever its other arguments
   are, by drawing times from the nights on which they change.
 - The calls from C, and sharing a curb and a zone between threads, by test/hosts.sh.

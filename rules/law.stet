@@ -297,6 +297,35 @@ pub proof fn leaving_early_is_legal(visit: Visit, point: Int, early: Time, late:
   }
 }
 
+// If a stay is legal, so is one that begins later and ends with it.
+pub proof fn arriving_late_is_legal(visit: Visit, point: Int, late: Time, departure: Time) {
+  require visit.arrival <= late
+  claim every sign in visit.signs {
+    if breaks(Visit { ..visit, arrival: late }, sign, point, departure) {
+      breaks(visit, sign, point, departure)
+    }
+  } by {
+    counts_less_from(sign, signs_at(visit.signs, point), visit.zone, visit.arrival, late, departure)
+  }
+}
+
+proof fn counts_less_from(
+  sign: Sign,
+  neighbors: [Sign],
+  zone: TimeZone,
+  early: Time,
+  late: Time,
+  departure: Time,
+) {
+  require early <= late
+  claim counted(sign, neighbors, zone, late, departure)
+    <= counted(sign, neighbors, zone, early, departure)
+
+  if late < departure {
+    counts_less_from(sign, neighbors, zone, early, late, departure - 1)
+  }
+}
+
 // The law is the same from `start` up to `end` if no sign begins or ends between them.
 pub proof fn same_between_edges(visit: Visit, start: Int, end: Int, departure: Time) {
   require every sign in visit.signs { not start < sign.from < end and not start < sign.to < end }

@@ -101,11 +101,7 @@ fn first_blocked(visit: Visit, from: Int, end: Int, wanted: Time) -> Int {
   claim result == end or not law.is_legal_at(visit, result, wanted)
 
   var point = from
-  while point < end {
-    stay = visit.stay(point, point + 1, wanted)
-    proof law.is_latest(visit, point, point + 1, stay, wanted, wanted)
-    if stay.departure < wanted { break }
-
+  while point < end and visit.allows(point, wanted) {
     edge = visit.next_edge(point, end)
     proof law.same_between_edges(visit, point, edge, wanted)
     point = edge

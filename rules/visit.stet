@@ -88,6 +88,41 @@ fn Visit.stay_until(self, from: Int, to: Int, horizon: Time) -> Stay {
   stay
 }
 
+// Whether a vehicle may stand over a point until `departure`.
+pub fn Visit.allows(self, point: Int, departure: Time) -> Bool {
+  proved require @arrival <= departure, every sign in @signs { law.is_sound(sign) }
+  claim result == law.is_legal_at(self, point, departure)
+
+  // This looks further in steps, as `stay` does. Before each long one, it tries just the end of the
+  // stay, where a far date shows without the days before it being followed. A vehicle that couldn't
+  // stay even if it came that late can't stay from the arrival.
+  neighbors = @signs.filter(sign => sign.covers(point))
+  var span = seconds_per_week
+  loop {
+    decreases departure - @arrival - span
+
+    until = min(@arrival + span, departure)
+    proof law.leaving_early_is_legal(self, point, until, departure)
+    if @is_sent_away(neighbors, until) { return false }
+    if until == departure { return true }
+    if span * 16 <= departure - @arrival {
+      late = Visit { ..self, arrival: departure - span }
+      proof law.arriving_late_is_legal(self, point, late.arrival, departure)
+      if late.is_sent_away(neighbors, departure) { return false }
+    }
+
+    span *= 16
+  }
+}
+
+// Whether any of the signs at a point makes the vehicle leave before `departure`.
+fn Visit.is_sent_away(self, neighbors: [Sign], departure: Time) -> Bool {
+  proved require @arrival <= departure, every sign in neighbors { law.is_sound(sign) }
+  claim result == any sign in neighbors { law.offends(self, sign, neighbors, departure) }
+
+  neighbors.any(sign => @deadline(sign, neighbors, departure) < departure)
+}
+
 // Returns the next point at which a sign begins or ends, or `end` if there's none before that.
 pub fn Visit.next_edge(self, point: Int, end: Int) -> Int {
   claim result <= end and (point < result or result == end)

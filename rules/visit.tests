@@ -81,6 +81,17 @@ test "a sign is found on either side of each point at which the search looks fur
   expect visit.stay(1000, 1500, starts) == Stay { departure: starts, sign: none }
 }
 
+test "a point is allowed until just when a stay there would end, wherever in a long one that is" {
+  zone = utc()
+  departure = noon + 300 * seconds_per_week
+  weeks = seconds_per_week * each(0, 1, 16, 150, 256, 284, 299, 300)
+  starts = noon + weeks + each(-1, 0, 1)
+  ends = starts + each(1, 7200, 7201)
+  sign = Sign { ..each(loading, two_hours), schedule: Schedule { starts, ends } }
+  visit = Visit { signs: [sign], zone, permits: [], arrival: noon }
+  expect visit.allows(1000, departure) == (visit.stay(1000, 1001, departure).sign is none)
+}
+
 fn stay_with(signs: [Sign], passes: [Pass], permits: [Int] = []) -> Stay {
   zone = utc()
   Visit { signs, zone, permits, passes, arrival: noon }.stay(1000, 1500, horizon)

@@ -7,7 +7,7 @@
 #include "curb.h"
 #include "expect.h"
 
-enum { HOUR = 3600, DAY = 24 * HOUR, WEEK = 7 * DAY, MAX_SIGNS = 200 };
+enum { HOUR = 3600, DAY = 24 * HOUR, WEEK = 7 * DAY, MAX_SIGNS = 2000 };
 static const int64_t nine_am = 1799254800;  // Wednesday 6 January 2027, in San Francisco.
 static const int64_t resident = 1;
 static const curb_Hours daytime = {.days = curb_weekdays, .start = 8 * 60, .end = 18 * 60};
@@ -245,18 +245,22 @@ enum { SIGNS = 30, SPACES = 20, BLOCK = 8000 };
 typedef struct { curb_Offers offers; double seconds; } TimedSearch;
 
 // Gives the best of ten timings, since a shared machine can be ten times slower for several in a row.
-static TimedSearch search(const Block *block, int64_t horizon, int64_t minutes, const curb_Space taken[SPACES]) {
+static TimedSearch search_for(const Block *block, curb_Query query, int64_t minutes, curb_SpaceSlice taken) {
   curb_Curb curb = {.length = block->length, .signs = {block->signs, block->count}};
-  curb_Query query = {.position = BLOCK / 2, .length = 450, .arrival = nine_am, .horizon = horizon};
   TimedSearch timed = {.seconds = INFINITY};
   for (int round = 0; round < 10; round++) {
     double start = processor_seconds();
-    curb_OffersOrProblem offers = curb_Curb_search(&curb, &zone, &query, minutes, (curb_SpaceSlice){taken, SPACES});
+    curb_OffersOrProblem offers = curb_Curb_search(&curb, &zone, &query, minutes, taken);
     double spent = processor_seconds() - start;
     EXPECT(offers.kind == curb_OffersOrProblem_ok);
     if (spent < timed.seconds) timed = (TimedSearch){offers.ok, spent};
   }
   return timed;
+}
+
+static TimedSearch search(const Block *block, int64_t horizon, int64_t minutes, const curb_Space taken[SPACES]) {
+  curb_Query query = {.position = BLOCK / 2, .length = 450, .arrival = nine_am, .horizon = horizon};
+  return search_for(block, query, minutes, (curb_SpaceSlice){taken, SPACES});
 }
 
 // Each is free again within the month.
@@ -316,6 +320,33 @@ static void test_time_after_the_offers_costs_little(void) {
   EXPECT(far.seconds < 10 * near.seconds);
 }
 
+// ---- Signs whose dates have ended ----
+
+static void test_closures_that_are_over_cost_little(void) {
+  Block block = {.length = BLOCK};
+  add(&block, (curb_Sign){.rule = {.kind = curb_Rule_limit, .limit = 120}, .to = BLOCK, .precedence = 1,
+                          .schedule = {.hours = {&daytime, 1}}, .lifted_by = {&resident, 1}});
+  for (int i = 1; i <= 1600; i++) {
+    int64_t from = i * 37 % 6500, starts = nine_am - i * DAY;
+    add(&block, (curb_Sign){.rule = {.kind = curb_Rule_no_parking}, .from = from, .to = from + 1500, .precedence = 4,
+                            .schedule = {.starts = {true, starts}, .ends = {true, starts + 9 * HOUR}}});
+  }
+  curb_Query near = {.position = 3000, .length = 450, .permits = {&resident, 1}, .arrival = nine_am,
+                     .horizon = nine_am + 30 * DAY}, far = near;
+  far.horizon = curb_max_time;
+
+  Timed asked = ask(&block, far);
+  EXPECT(asked.answer.stay.departure == curb_max_time && !asked.answer.stay.sign.is_some);
+  EXPECT(asked.seconds < 10 * ask(&block, near).seconds);
+
+  TimedSearch searched = search_for(&block, far, 180, (curb_SpaceSlice){0});
+  curb_Soonest soonest = searched.offers.soonest.value;
+  EXPECT(searched.offers.soonest.is_some && soonest.start == nine_am && soonest.stretch.position == 3000);
+  EXPECT(soonest.stretch.from == 0 && soonest.stretch.to == BLOCK);
+  EXPECT(searched.offers.here.is_some && searched.offers.here.value.start == nine_am);
+  EXPECT(searched.seconds < 10 * search_for(&block, near, 180, (curb_SpaceSlice){0}).seconds);
+}
+
 int main(void) {
   const char *tz = "PST8PDT,M3.2.0,M11.1.0";
   curb_TimeZoneOrBadTimeZone made = curb_TimeZone_new((curb_Bytes){(const uint8_t *)tz, strlen(tz)});
@@ -331,5 +362,6 @@ int main(void) {
   test_near_misses_are_searched_in_milliseconds();
   test_time_after_the_offers_costs_little();
   test_a_far_date_costs_no_more_than_none();
+  test_closures_that_are_over_cost_little();
   curb_drop_TimeZone(&zone);
 }

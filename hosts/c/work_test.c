@@ -105,7 +105,7 @@ static bool is_stay(curb_Stay stay, int64_t departure, int64_t sign) {
   return stay.departure == departure && stay.sign.is_some && stay.sign.value == sign;
 }
 
-// The ban has to be followed for 8,000 years under the vehicle, as it is for a permit with no time, but not in each bay.
+// The ban is followed for 8,000 years under the vehicle, as it is for a permit with no time, but not in each bay.
 static void test_a_far_date_ends_the_stay_in_100_bays(void) {
   const int64_t far_date = 253370160000;
   Block block = block_of_bays(100);
@@ -201,7 +201,7 @@ static void test_time_after_the_answer_costs_little(void) {
 }
 
 // A resident could stay in any bay for good, until a far date ends that in all of them. Whatever happens on that date,
-// and whatever the hours, limits and order of the signs, the other bays should add little to the one that's asked about.
+// and whatever the hours, limits and order of the signs, the other bays should add little to the vehicle's own.
 static void test_a_far_date_costs_no_more_than_none(void) {
   enum { PASS_RUNS_OUT, BAN_GOES_UP, BAYS_COME_DOWN, KINDS };
   for (int i = 0; i < 8 * KINDS; i++) {
@@ -347,6 +347,68 @@ static void test_closures_that_are_over_cost_little(void) {
   EXPECT(searched.seconds < 10 * search_for(&block, near, 180, (curb_SpaceSlice){0}).seconds);
 }
 
+// Adds signs of any kind that have come down by `ended`. Half of them lie around `position`.
+static Block with_ended_signs(Block block, int64_t position, int64_t ended) {
+  for (int i = 0; i < 200; i++) {
+    int64_t from = i % 2 ? below(block.length) : position - 450 + below(900);
+    int64_t ends = ended - (below(2) ? below(400 * DAY) : 0);
+    add(&block, (curb_Sign){.rule = some_rule(), .from = from, .to = from + 1 + below(1500), .precedence = below(5),
+                            .schedule = {.hours = {&lines[below(3)], below(2)},
+                                         .starts = {below(2), ends - 1 - below(WEEK)}, .ends = {true, ends}}});
+  }
+  return block;
+}
+
+// Whatever the rest of the block costs, they may add only about what they do with a near horizon. So they mustn't be
+// followed, be looked at each day, or cut the curb into more parts for another sign to be followed in.
+static void test_ended_signs_add_little_to_any_check(void) {
+  for (int i = 0; i < 60; i++) {
+    Block bare = some_block();
+    curb_Query far = some_query(&bare), near = far;
+    near.horizon = near.arrival + 30 * DAY;
+    Block block = with_ended_signs(bare, far.position, far.arrival);
+    EXPECT(ask(&block, far).seconds < 3 * ask(&bare, far).seconds + 10 * ask(&block, near).seconds);
+  }
+}
+
+// Some of these searches find nothing, and so read the signs all the way. Some have a need of years.
+static void test_ended_signs_add_little_to_any_search(void) {
+  const curb_SpaceSlice none = {0};
+  int unserved = 0;
+  for (int i = 0; i < 40; i++) {
+    Block bare = some_block();
+    curb_Query far = some_query(&bare), near = far;
+    near.horizon = near.arrival + 30 * DAY;
+    far.horizon = far.arrival + 2100 * DAY;
+    Block block = with_ended_signs(bare, far.position, far.arrival);
+    int64_t minutes = 1 + below(20 * DAY / 60), far_minutes = minutes * (below(4) ? 1 : 100);
+
+    TimedSearch timed = search_for(&block, far, far_minutes, none);
+    EXPECT(timed.seconds < 3 * search_for(&bare, far, far_minutes, none).seconds +
+                             10 * search_for(&block, near, minutes, none).seconds);
+    unserved += !timed.offers.here.is_some;
+  }
+  EXPECT(5 <= unserved && unserved <= 35);
+}
+
+// A sign costs as little once it has come down during the stay, or the search.
+static void test_signs_that_end_soon_cost_little(void) {
+  Block bare = {.length = BLOCK}, block = with_ended_signs(bare, 0, nine_am + HOUR);
+  curb_Rule two_hours = {.kind = curb_Rule_limit, .limit = 120};
+  for (size_t at = 0; at < block.count; at++) block.signs[at].rule = two_hours;
+  curb_Query near = {.length = 450, .arrival = nine_am, .horizon = nine_am + 30 * DAY}, far = near;
+  far.horizon = curb_max_time;
+  EXPECT(ask(&block, far).seconds < 10 * ask(&block, near).seconds);
+
+  // Nothing serves under this limit, so every day of a century is read.
+  curb_Sign limit = {.rule = two_hours, .to = BLOCK, .schedule = {.hours = {&daytime, 1}}};
+  add(&bare, limit);
+  add(&block, limit);
+  far.horizon = nine_am + (int64_t)100 * 365 * DAY;
+  const curb_SpaceSlice none = {0};
+  EXPECT(search_for(&block, far, WEEK / 60, none).seconds < 3 * search_for(&bare, far, WEEK / 60, none).seconds);
+}
+
 int main(void) {
   const char *tz = "PST8PDT,M3.2.0,M11.1.0";
   curb_TimeZoneOrBadTimeZone made = curb_TimeZone_new((curb_Bytes){(const uint8_t *)tz, strlen(tz)});
@@ -363,5 +425,8 @@ int main(void) {
   test_time_after_the_offers_costs_little();
   test_a_far_date_costs_no_more_than_none();
   test_closures_that_are_over_cost_little();
+  test_ended_signs_add_little_to_any_check();
+  test_ended_signs_add_little_to_any_search();
+  test_signs_that_end_soon_cost_little();
   curb_drop_TimeZone(&zone);
 }

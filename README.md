@@ -150,6 +150,9 @@ pass runs out there too. Any other bay may be followed all the way: one that all
 short or isn't the nearest, or one that's only closed in between. With a ban in the year 9998 on just the
 vehicle's bay, the last of 20, a check took 17 s. A near horizon bounds all of this.
 
+A sign whose dates have ended by the arrival is passed over, whatever the horizon. With 1,600 closures that
+were over and `curb_max_time`, a check took 40 µs and a search 50.
+
 The days on which a pass lifts a sign are skipped for that sign. The work grows with the number of passes:
 on 30 overlapping signs, a million took 8 s.
 
@@ -244,6 +247,8 @@ reading and printing of local times is only tested.
   every bay costs at most three times what a permit with no time does, by timing random blocks.
 - That the small caller refuses just the times that the clocks skip or repeat, whatever its other arguments
   are, by drawing times from the nights on which they change.
+- That signs whose dates have ended add about as little with a far horizon as with a near one, by timing
+  checks and searches of random blocks with and without them.
 - The calls from C, and sharing a curb and a zone between threads, by test/hosts.sh.
 
 A `kind` that doesn't exist is checked for on every call. Your pointers and sizes are trusted.

@@ -257,6 +257,16 @@ pub spec fn is_sound_space(space: Space) -> Bool {
 
 // ---- Lemmas ----
 
+pub spec fn has_ended(sign: Sign, now: Int) -> Bool {
+  sign.schedule.ends is some(ends) and ends <= now
+}
+
+// Each list has all of the other's signs, apart from those that have ended by `now`.
+pub spec fn are_same_from(ours: [Sign], theirs: [Sign], now: Int) -> Bool {
+  (every sign in ours { has_ended(sign, now) or theirs.has(sign) })
+    and every sign in theirs { has_ended(sign, now) or ours.has(sign) }
+}
+
 pub proof fn count_over_phase(
   sign: Sign,
   neighbors: [Sign],
@@ -326,20 +336,69 @@ proof fn counts_less_from(
   }
 }
 
-// The law is the same from `start` up to `end` if no sign begins or ends between them.
+// Neighbors that have ended by the arrival make no difference to a sign.
+pub proof fn same_among(visit: Visit, sign: Sign, ours: [Sign], theirs: [Sign], departure: Time) {
+  require are_same_from(ours, theirs, visit.arrival)
+  claim offends(visit, sign, ours, departure) == offends(visit, sign, theirs, departure)
+
+  counts_same_among(sign, ours, theirs, visit.zone, visit.arrival, departure)
+}
+
+proof fn counts_same_among(
+  sign: Sign,
+  ours: [Sign],
+  theirs: [Sign],
+  zone: TimeZone,
+  arrival: Time,
+  departure: Time,
+) {
+  require are_same_from(ours, theirs, arrival)
+  claim counted(sign, ours, zone, arrival, departure)
+    == counted(sign, theirs, zone, arrival, departure)
+
+  if arrival < departure {
+    counts_same_among(sign, ours, theirs, zone, arrival, departure - 1)
+  }
+}
+
+// The law at a point comes down to the signs there that haven't ended by the arrival.
+pub proof fn ended_signs_play_no_part(visit: Visit, point: Int, neighbors: [Sign]) {
+  require are_same_from(neighbors, signs_at(visit.signs, point), visit.arrival)
+  claim every sign in visit.signs {
+    every departure: Time {
+      breaks(visit, sign, point, departure)
+        == (sign.from <= point < sign.to
+          and not has_ended(sign, visit.arrival)
+          and offends(visit, sign, neighbors, departure))
+    }
+  } by {
+    same_among(visit, sign, neighbors, signs_at(visit.signs, point), departure)
+  }
+}
+
+pub proof fn same_without_ended_signs(visit: Visit, signs: [Sign], point: Int, departure: Time) {
+  require are_same_from(signs, visit.signs, visit.arrival)
+  claim is_legal_at(Visit { ..visit, signs }, point, departure)
+    == is_legal_at(visit, point, departure)
+
+  ended_signs_play_no_part(visit, point, signs_at(signs, point))
+  ended_signs_play_no_part(Visit { ..visit, signs }, point, signs_at(signs, point))
+}
+
+// The law is the same from `start` up to `end` if only ended signs have an edge between them.
 pub proof fn same_between_edges(visit: Visit, start: Int, end: Int, departure: Time) {
-  require every sign in visit.signs { not start < sign.from < end and not start < sign.to < end }
+  require every sign in visit.signs {
+    has_ended(sign, visit.arrival) or (not start < sign.from < end and not start < sign.to < end)
+  }
+
   claim every point in start..end {
     is_legal_at(visit, point, departure) == is_legal_at(visit, start, departure)
       and every sign in visit.signs {
         breaks(visit, sign, point, departure) == breaks(visit, sign, start, departure)
       }
   } by {
-    filter_same(
-      visit.signs,
-      sign => sign.from <= point < sign.to,
-      sign => sign.from <= start < sign.to,
-    )
+    ended_signs_play_no_part(visit, point, signs_at(visit.signs, start))
+    ended_signs_play_no_part(visit, start, signs_at(visit.signs, start))
   }
 }
 

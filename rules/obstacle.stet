@@ -100,6 +100,32 @@ pub fn Search.obstacles(self, from: Int, to: Int, period: Span) -> List<Obstacle
   obstacles
 }
 
+// Returns the same as `obstacles`, but looks only at `signs`, which leave out some that have ended.
+pub fn Search.obstacles_among(
+  self,
+  signs: [Sign],
+  from: Int,
+  to: Int,
+  period: Span,
+) -> List<Obstacle> {
+  proved require law.is_sound_search(self), every sign in signs { law.is_sound(sign) }
+  proved require law.are_same_from(signs, @visit.signs, period.from)
+  claim @has_obstacles(result, from, to, period)
+
+  fewer = Search { ..self, visit: Visit { ..@visit, signs } }
+  prove every point in from..to {
+    every start in period.from..max_time {
+      departure = min(start + @need, period.to)
+      law.is_open_until(fewer, point, start, departure)
+        == law.is_open_until(self, point, start, departure)
+    }
+  } by {
+    law.same_without_ended_signs(@visit_from(start), signs, point, min(start + @need, period.to))
+  }
+
+  fewer.obstacles(from, to, period)
+}
+
 // A stay from `start` breaks the sign before the period is over.
 spec fn Search.is_broken(self, sign: Sign, point: Int, start: Time, period: Span) -> Bool {
   law.breaks(Visit { ..@visit, arrival: start }, sign, point, min(start + @need, period.to))

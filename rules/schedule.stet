@@ -5,7 +5,7 @@ must only panic explicitly
 import time
 import zone { OffsetSeconds }
 import ./calendar
-import ./clock { Time, TimeZone, max_time }
+import ./clock { Reading, Time, TimeZone, max_time }
 import ./timeline { Span, Timeline }
 
 // The bits of `Hours.days`.
@@ -53,14 +53,19 @@ pub data Schedule {
   ends: Int? = none,
 }
 
+pub fn Schedule.has_ended(self, now: Time) -> Bool { @ends is some(ends) and now >= ends }
+
+fn Schedule.is_in_dates(self, now: Time) -> Bool {
+  (@starts else now) <= now and not @has_ended(now)
+}
+
 // `offset` is how far the city's clocks are ahead of UTC at that time.
 pub fn Schedule.is_posted(self, now: Time, offset: OffsetSeconds) -> Bool {
   claim if every hours in @hours { calendar.are_in_range(hours) } {
     result == calendar.is_posted(self, now, offset)
   }
 
-  if @starts is some(starts) and now < starts { return false }
-  if @ends is some(ends) and now >= ends { return false }
+  if not @is_in_dates(now) { return false }
   @hours.is_empty() or @hours.any(hours => hours.include(now + offset))
 }
 
@@ -81,6 +86,13 @@ pub fn Schedule.steady_until(self, now: Time, offset: OffsetSeconds) -> Int {
   until
 }
 
+// Returns a time before which the sign stays posted, or not, as it is now. Outside its dates, a
+// change of the clocks makes no difference.
+pub inline fn Schedule.next_change(self, now: Time, clocks: Reading) -> Int {
+  until = @steady_until(now, clocks.offset)
+  min(until, if @is_in_dates(now) { clocks.until } else { max_time })
+}
+
 // Returns the seconds of a period during which the sign is posted.
 pub fn Schedule.timeline(self, city: TimeZone, period: Span) -> Timeline {
   proved require every hours in @hours { calendar.are_in_range(hours) }
@@ -96,7 +108,7 @@ pub fn Schedule.timeline(self, city: TimeZone, period: Span) -> Timeline {
     invariant period.from <= now and (now <= period.to or now == period.from)
 
     clocks = city.reading(now)
-    until = min(min(clocks.until, period.to), @steady_until(now, clocks.offset))
+    until = min(@next_change(now, clocks), period.to)
 
     if @is_posted(now, clocks.offset) { posted.add(now, until) }
     now = until

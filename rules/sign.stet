@@ -74,7 +74,7 @@ inline fn Sign.phase(self, neighbors: [Sign], zone: TimeZone, now: Time) -> Phas
   }
 
   clocks = zone.reading(now)
-  var until = min(clocks.until, @schedule.steady_until(now, clocks.offset))
+  var until = @schedule.next_change(now, clocks)
   if not @schedule.is_posted(now, clocks.offset) { return Phase { is_in_force: false, until } }
 
   for other in neighbors {

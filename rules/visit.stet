@@ -96,7 +96,8 @@ pub fn Visit.allows(self, point: Int, departure: Time) -> Bool {
   // This looks further in steps, as `stay` does. Before each long one, it tries just the end of the
   // stay, where a far date shows without the days before it being followed. A vehicle that couldn't
   // stay even if it came that late can't stay from the arrival.
-  neighbors = @signs.filter(sign => sign.covers(point))
+  neighbors = @signs_at(point)
+  proof law.ended_signs_play_no_part(self, point, neighbors)
   var span = seconds_per_week
   loop {
     decreases departure - @arrival - span
@@ -108,6 +109,7 @@ pub fn Visit.allows(self, point: Int, departure: Time) -> Bool {
     if span * 16 <= departure - @arrival {
       late = Visit { ..self, arrival: departure - span }
       proof law.arriving_late_is_legal(self, point, late.arrival, departure)
+      proof law.ended_signs_play_no_part(late, point, neighbors)
       if late.is_sent_away(neighbors, departure) { return false }
     }
 
@@ -123,15 +125,25 @@ fn Visit.is_sent_away(self, neighbors: [Sign], departure: Time) -> Bool {
   neighbors.any(sign => @deadline(sign, neighbors, departure) < departure)
 }
 
-// Returns the next point at which a sign begins or ends, or `end` if there's none before that.
+// A sign whose dates have ended by the arrival plays no part in a stay.
+fn Visit.meets(self, sign: Sign, point: Int) -> Bool {
+  sign.covers(point) and not sign.schedule.has_ended(@arrival)
+}
+
+fn Visit.signs_at(self, point: Int) -> List<Sign> { @signs.filter(sign => @meets(sign, point)) }
+
+// Returns the next point at which the signs that it meets change, or `end` if there's none before
+// that.
 pub fn Visit.next_edge(self, point: Int, end: Int) -> Int {
   claim result <= end and (point < result or result == end)
   claim every sign in @signs {
-    not point < sign.from < result and not point < sign.to < result
+    law.has_ended(sign, @arrival)
+      or (not point < sign.from < result and not point < sign.to < result)
   }
 
   var edge = end
   for sign in @signs {
+    if sign.schedule.has_ended(@arrival) { continue }
     if point < sign.from < edge { edge = sign.from }
     if point < sign.to < edge { edge = sign.to }
   }
@@ -158,7 +170,8 @@ fn Visit.shorten(self, so_far: Stay, point: Int, horizon: Time) -> Stay {
       and result.departure < horizon
       and law.breaks(self, @signs[named], point, result.departure + 1))
 
-  neighbors = @signs.filter(sign => sign.covers(point))
+  neighbors = @signs_at(point)
+  proof law.ended_signs_play_no_part(self, point, neighbors)
   var stay = so_far
   for index, sign in @signs {
     invariant @arrival <= stay.departure <= so_far.departure
@@ -172,7 +185,7 @@ fn Visit.shorten(self, so_far: Stay, point: Int, horizon: Time) -> Stay {
       }
     }
 
-    if not sign.covers(point) { continue }
+    if not @meets(sign, point) { continue }
 
     // This looks a second past the departure, to see a sign that ends the stay at the same time.
     far_enough = min(horizon, stay.departure + 1)

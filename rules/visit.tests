@@ -81,6 +81,17 @@ test "a sign is found on either side of each point at which the search looks fur
   expect visit.stay(1000, 1500, starts) == Stay { departure: starts, sign: none }
 }
 
+test "a sign that comes down a second after the arrival counts, and one that has done doesn't" {
+  closure = Sign { ..loading, schedule: Schedule { ends: noon + 1 } }
+  holiday = Sign { ..closure, rule: :free, precedence: 9, lifted_by: [] }
+  expect stay_at([closure, two_hours], 1200) == hours(0, 0)
+  expect stay_at([holiday, loading], 1200) == Stay { departure: noon + 1, sign: 1 }
+
+  over = Schedule { ends: noon }
+  expect stay_at([Sign { ..closure, schedule: over }, two_hours], 1200) == hours(2, 1)
+  expect stay_at([Sign { ..holiday, schedule: over }, loading], 1200) == hours(0, 1)
+}
+
 test "a point is allowed until just when a stay there would end, wherever in a long one that is" {
   zone = utc()
   departure = noon + 300 * seconds_per_week

@@ -18,6 +18,9 @@ dist/local_time_test dist/parkhere
 compile library_test
 dist/library_test
 
+compile guard_test
+dist/guard_test
+
 compile zone_file_test
 dist/zone_file_test tests/zones/los_angeles.tzif
 

@@ -132,7 +132,47 @@ int main(void) {
   bad sign as you load it, though not one that lies off the curb, or whose dates miss all of its hours.
   Any number of threads may share a curb and a zone.
 - Bad numbers come back as a `curb_Problem`. A `kind` that doesn't exist, or running out of memory,
-  aborts the process unless you make the call inside `curb_TRY`.
+  aborts the process unless you guard the call, as below.
+
+## Guard your calls
+
+Inside `curb_TRY`, a call that would abort just stops. **It then loses its answer, and everything that was
+made on its heap,** by earlier calls too. Later calls on that heap give `curb_HEAP_LOST`. If your zone was
+made there, it has been freed, and a question with it can crash the process, even on a fresh heap.
+
+So give the zone a heap to itself, and each question a new one. A question only reads your zone and signs,
+so a stop then loses nothing but that answer, and the next question can use the same zone.
+
+```c
+// guard.h
+#include "curb.h"
+
+// Start `zone_heap` zeroed, don't move it, and give it to no other call. To free the zone, pass that to
+// curb_free_heap, and don't use curb_drop_TimeZone.
+static inline curb_TryStatus load_zone(curb_Heap *zone_heap, curb_Bytes definition,
+                                       curb_TimeZoneOrBadTimeZone *zone) {
+  return curb_TRY(zone_heap, *zone = curb_TimeZone_new(definition));
+}
+
+// Asks one question on a heap of its own. Answers hold none of its memory, so they outlast it.
+#define GUARDED(...) ({                                           \
+  curb_Heap call_heap = {0};                                      \
+  curb_TryStatus call_status = curb_TRY(&call_heap, __VA_ARGS__); \
+  curb_free_heap(&call_heap);                                     \
+  call_status;                                                    \
+})
+```
+
+Use it for each check and search, and for `curb_Curb_problem`, but never to make a zone:
+
+```c
+curb_AnswerOrProblem answer;
+if (GUARDED(answer = curb_Curb_check(&curb, &zone.ok, &car)) != curb_RETURNED) {
+  fprintf(stderr, "No answer: %s\n", curb_stopped());  // Don't read `answer`. The zone is still good.
+}
+```
+
+## What it costs
 
 Give it one block at a time, since the work grows with the square of the number of signs, or faster if
 they all overlap. Searching a whole curb whose signs lay four deep took 13 µs for 20 signs, 7 ms for
@@ -249,6 +289,8 @@ reading and printing of local times is only tested.
   are, by drawing times from the nights on which they change.
 - That signs whose dates have ended add about as little with a far horizon as with a near one, by timing
   checks and searches of random blocks with and without them.
+- That guard.h, copied from above, keeps the zone and leaks nothing. Four threads stop each question with
+  a bad `kind`, and at each block that it allocates, and then ask again.
 - The calls from C, and sharing a curb and a zone between threads, by test/hosts.sh.
 
 A `kind` that doesn't exist is checked for on every call. Your pointers and sizes are trusted.

@@ -18,6 +18,7 @@ dist/local_time_test dist/parkhere
 compile library_test
 dist/library_test
 
+sed -n '/^\/\/ guard\.h/,/^```/p' README.md | sed '$d' >dist/c/guard.h
 compile guard_test
 dist/guard_test
 

@@ -4,20 +4,7 @@
 
 #include "curb.h"
 #include "expect.h"
-
-// README.md says only to make each call inside curb_TRY, so this uses one heap until that's lost.
-static curb_Heap heap;
-
-static curb_TryStatus load_zone(curb_Heap *zone_heap, curb_Bytes definition, curb_TimeZoneOrBadTimeZone *zone) {
-  (void)zone_heap;
-  return curb_TRY(&heap, *zone = curb_TimeZone_new(definition));
-}
-
-#define GUARDED(...) ({                                   \
-  curb_TryStatus status = curb_TRY(&heap, __VA_ARGS__);   \
-  if (status != curb_RETURNED) heap = (curb_Heap){0};     \
-  status;                                                 \
-})
+#include "guard.h"  // test/hosts.sh copies this out of README.md.
 
 enum { HOUR = 3600, DAY = 24 * HOUR };
 static const int64_t nine_am = 1799254800;  // Wednesday 6 January 2027, in San Francisco.

@@ -314,25 +314,6 @@ pub proof fn arriving_late_is_legal(visit: Visit, point: Int, late: Time, depart
     if breaks(Visit { ..visit, arrival: late }, sign, point, departure) {
       breaks(visit, sign, point, departure)
     }
-  } by {
-    counts_less_from(sign, signs_at(visit.signs, point), visit.zone, visit.arrival, late, departure)
-  }
-}
-
-proof fn counts_less_from(
-  sign: Sign,
-  neighbors: [Sign],
-  zone: TimeZone,
-  early: Time,
-  late: Time,
-  departure: Time,
-) {
-  require early <= late
-  claim counted(sign, neighbors, zone, late, departure)
-    <= counted(sign, neighbors, zone, early, departure)
-
-  if late < departure {
-    counts_less_from(sign, neighbors, zone, early, late, departure - 1)
   }
 }
 
@@ -382,7 +363,6 @@ pub proof fn same_without_ended_signs(visit: Visit, signs: [Sign], point: Int, d
     == is_legal_at(visit, point, departure)
 
   ended_signs_play_no_part(visit, point, signs_at(signs, point))
-  ended_signs_play_no_part(Visit { ..visit, signs }, point, signs_at(signs, point))
 }
 
 // The law is the same from `start` up to `end` if only ended signs have an edge between them.
@@ -398,7 +378,6 @@ pub proof fn same_between_edges(visit: Visit, start: Int, end: Int, departure: T
       }
   } by {
     ended_signs_play_no_part(visit, point, signs_at(visit.signs, start))
-    ended_signs_play_no_part(visit, start, signs_at(visit.signs, start))
   }
 }
 

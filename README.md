@@ -178,11 +178,12 @@ Give it one block at a time, since the work grows with the square of the number 
 they all overlap. Searching a whole curb whose signs lay four deep took 13 µs for 20 signs, 7 ms for
 1,000 and 0.7 s for 10,000.
 
-A far horizon costs little if the stays in the answer are short. Through a long one, a ban that's set aside
-every day is followed day by day. That takes 0.25 µs a day, or 0.7 s for `curb_max_time`, for each such ban
-at each part of the curb that's under the vehicle, or under the position that's offered. It's the same
-whether the stay lasts to the horizon or is ended by a far date, such as a lifelong pass's or a ban's start.
-So on 100 bays in a daytime ban, each of those took 0.8 s.
+A far horizon costs little if the stays in the answer are short. Through a long one, a sign with hours that
+isn't lifted, such as a ban that's set aside every day, is followed day by day. That takes 0.25 µs a day, or
+0.7 s for `curb_max_time`, for each such sign at each part of the curb that's under the vehicle, or under the
+position that's offered. A new part begins at each end of a sign whose dates haven't ended. It's the same
+whether the stay lasts to the horizon or is ended by a far date, such as a lifelong pass's or a ban's start:
+on 100 bays in a daytime ban, each of those took 0.8 s.
 
 **If a far date ends the stay, some blocks cost that much for each bay.** In looking for a longer stretch,
 `check` passes a bay quickly if a sign forbids it near the start or the end of that stay, as when the same
@@ -284,7 +285,7 @@ reading and printing of local times is only tested.
 - That a month's search of 30 signs and 20 taken spaces takes a few milliseconds, and that the time after
   its offers costs little, by timing those too. The other figures for searches were measured by hand.
 - That the days which a pass lifts are skipped, by timing one. And that a far date which ends the stay in
-  every bay costs at most three times what a permit with no time does, by timing random blocks.
+  every bay at once costs at most three times what a permit with no time does, by timing random blocks.
 - That the small caller refuses just the times that the clocks skip or repeat, whatever its other arguments
   are, by drawing times from the nights on which they change.
 - That signs whose dates have ended add about as little with a far horizon as with a near one, by timing

@@ -113,7 +113,8 @@ int main(void) {
   allowance. But a driver always gets a whole limit, counted from the arrival, as they would with no pass.
   A pass whose time is out of range is refused with `curb_Problem_bad_pass`, and its index in your passes.
 - A sign is `no_parking`, a `limit` or `free`. Where and while it's posted, it sets aside the *stricter*
-  signs of lower precedence. All other signs apply together. [NOTES.md](NOTES.md) says why.
+  signs of lower precedence. All other signs apply together, so a two-hour limit keeps counting beneath a
+  30-minute one.
 - **Give street sweeping, closures and hydrants a higher precedence than every limit and holiday.** Any
   ban can be set aside, and nothing warns you. A limit or a holiday that's ranked above one switches it
   off, where and while it's posted. Drivers are then told that they may park in the sweeper's path, in

@@ -186,7 +186,7 @@ pub proof fn nobody_is_hurried(curb: Curb, zone: TimeZone, query: Query, passes:
 // No part of an accepted sign is empty, which would cost a driver the ticket that it warns of. Its
 // extent holds a point, its dates hold a second, and each line of its hours names a real weekday,
 // week and month, and comes on when it says. The sign may still never apply, since that point can
-// be off the curb, and its dates can miss its hours (NOTES.md).
+// be off the curb, and its dates can miss its hours (README.md).
 pub proof fn no_sign_is_blank(curb: Curb, index: Size) {
   require curb.problem() is none, index < curb.signs.size
 

@@ -49,7 +49,9 @@ pub fn Sign.allowance(self) -> Int? {
   }
 }
 
-// Permits play no part in this, so that lifting one sign can't change what another asks.
+// Only a looser sign sets another aside. If a stricter one hid those below it, a permit for a
+// loading zone would also lift the street sweeping beneath. And permits play no part in this, or
+// lifting one sign could change what another asks, and so shorten a stay.
 pub fn Sign.sets_aside(self, other: Sign) -> Bool {
   claim if law.is_sound(self) and law.is_sound(other) {
     result == (@precedence > other.precedence and law.allows_longer(self, other))

@@ -1,4 +1,5 @@
-import ./rules/helpers { at, utc }
+import ./rules/helpers { at, pacific, utc }
+import ./rules/schedule { Hours, Schedule, weekdays }
 
 const noon = at("2027-01-06 12:00")
 const two_hours = Sign { rule: :limit(120), from: 0, to: 3000 }
@@ -64,6 +65,30 @@ test "a longer stretch is offered only if a sign ends the stay" {
   stay = Stay { departure: max_time, sign: none }
   expect street.check(utc(), car).longer == Stretch { from: 3000, to: 5000, position: 3000, stay }
   expect street.check(utc(), Query { ..car, position: 3000 }) == Answer { stay, longer: none }
+}
+
+test "a bay that's closed only in the middle of a long stay isn't offered" {
+  daytime = Schedule { hours: [Hours { days: weekdays, start: 8 * 60, end: 18 * 60 }] }
+  bay = Sign { rule: :free, from: 0, to: 600, precedence: 1, schedule: daytime }
+  ban = Sign { rule: :no_parking, from: 0, to: 600, precedence: 4 }
+  one_minute = Schedule { starts: 1_816_534_800, ends: 1_816_534_860 }
+  signs = [
+    Sign { rule: :no_parking, from: 0, to: 3000, schedule: daytime },
+    bay,
+    Sign { ..bay, from: 1000, to: 1600 },
+    Sign { ..bay, from: 2000, to: 2600 },
+    Sign { ..ban, schedule: Schedule { starts: 1_833_814_800 } },
+    Sign { ..ban, from: 1000, to: 1600, schedule: one_minute },
+  ]
+
+  arrival = 1_799_254_800
+  query = Query { position: 0, length: 450, arrival, horizon: arrival + 500 * 86_400 }
+  stay = Stay { departure: 1_833_814_800, sign: 4 }
+  open_ended = Stay { departure: query.horizon, sign: none }
+  expect Curb { length: 3000, signs }.check(pacific(), query)
+    == Answer { stay, longer: Stretch { from: 2000, to: 2600, position: 2000, stay: open_ended } }
+  expect Curb { length: 3000, signs: signs[..5] }.check(pacific(), query)
+    == Answer { stay, longer: Stretch { from: 1000, to: 1600, position: 1000, stay: open_ended } }
 }
 
 test "the largest positions don't overflow" {

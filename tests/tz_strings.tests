@@ -35,6 +35,12 @@ test "Berlin keeps winter time on 15 March, when the United States has already c
   expect leave_by("CET-1CEST,M3.5.0,M10.5.0/3", half_past_seven - 7200) == half_past_seven - 5400
 }
 
+test "UTC-8 is eight hours ahead of UTC, as POSIX says, and San Francisco's winter is UTC8" {
+  half_past_seven = 1_799_249_400  // This is by San Francisco's clocks.
+  expect leave_by("UTC8", half_past_seven) == half_past_seven
+  expect leave_by(each("UTC-8", "UTC-08:00"), half_past_seven) == 1_799_272_800
+}
+
 // What starts with "TZif" is read as a file.
 test "a string that can't be read is refused as unreadable, whether or not it has dates" {
   definition = each("CET-1CEST,", "CET-1CEST,M3.5.0", "Mars/Olympus", "CET-1CEST\n", "TZif2ABC")

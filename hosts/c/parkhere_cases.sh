@@ -67,3 +67,20 @@ ask 2000 450 '2027-01-06 09:00' 'resident@2027-11-07 01:30'
 ask search 2000 450 '2027-11-07 00:59:59' 60 '0..8000@2027-11-07 02:00'
 ask search 2000 450 '2027-11-07 00:59:59' 60 '0..8000@2027-11-07 02:00' 'mover@2027-01-06 15:00'
 ask 2000 450 '2027-01-06 14:30' 'resident@2027-01-06 15:00'
+
+# The plain question takes neither seconds in its arrival nor a space. Each question has its own usage.
+ask 2000 450 '2027-01-06 09:00:30'
+ask 2000 450 '2027-01-06 09:00' 6000..8000
+ask
+ask search 1000 450 '2027-01-06 09:00'
+
+# The first bad permit or space is blamed, then the arrival, then the position, and then the need.
+ask search x 450 noon y 0-500 mayor
+ask search x 450 noon y mayor 0-500
+ask search x 450 noon y
+ask search x 450 '2027-01-06 09:00' y
+ask search 1000 450 '2027-01-06 09:00' y
+
+# A need may end at the horizon, but not a second past it.
+ask search 7000 450 '2027-01-06 09:00' 60 '0..8000@2027-03-07 08:00'
+ask search 7000 450 '2027-01-06 09:00' 60 '0..8000@2027-03-07 08:00:01'

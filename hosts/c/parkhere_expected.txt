@@ -159,3 +159,54 @@ Here: Sun 2027-11-07 02:00, until Mon 2027-11-08 10:00 (two-hour limit)
 > 2000 450 2027-01-06 14:30 resident@2027-01-06 15:00
 Here: until Wed 2027-01-06 16:30 (two-hour limit)
 Longer from 60.00 to 80.00 m. At 60.00 m: until Tue 2027-01-19 06:00 (street sweeping)
+> 2000 450 2027-01-06 09:00:30
+parkhere: can't read that time
+usage: parkhere POSITION_CM LENGTH_CM 'YYYY-MM-DD HH:MM' [resident] [commercial] [mover]
+                ['PERMIT@YYYY-MM-DD HH:MM[:SS]']...
+exit 2
+> 2000 450 2027-01-06 09:00 6000..8000
+parkhere: there's no such permit
+usage: parkhere POSITION_CM LENGTH_CM 'YYYY-MM-DD HH:MM' [resident] [commercial] [mover]
+                ['PERMIT@YYYY-MM-DD HH:MM[:SS]']...
+exit 2
+> 
+parkhere: too few arguments
+usage: parkhere POSITION_CM LENGTH_CM 'YYYY-MM-DD HH:MM' [resident] [commercial] [mover]
+                ['PERMIT@YYYY-MM-DD HH:MM[:SS]']...
+exit 2
+> search 1000 450 2027-01-06 09:00
+parkhere: too few arguments
+usage: parkhere search POSITION_CM LENGTH_CM 'YYYY-MM-DD HH:MM[:SS]' MINUTES [resident] [commercial] [mover]
+                       ['PERMIT@YYYY-MM-DD HH:MM[:SS]']... ['FROM_CM..TO_CM[@YYYY-MM-DD HH:MM[:SS]]']...
+exit 2
+> search x 450 noon y 0-500 mayor
+parkhere: can't read that space
+usage: parkhere search POSITION_CM LENGTH_CM 'YYYY-MM-DD HH:MM[:SS]' MINUTES [resident] [commercial] [mover]
+                       ['PERMIT@YYYY-MM-DD HH:MM[:SS]']... ['FROM_CM..TO_CM[@YYYY-MM-DD HH:MM[:SS]]']...
+exit 2
+> search x 450 noon y mayor 0-500
+parkhere: there's no such permit
+usage: parkhere search POSITION_CM LENGTH_CM 'YYYY-MM-DD HH:MM[:SS]' MINUTES [resident] [commercial] [mover]
+                       ['PERMIT@YYYY-MM-DD HH:MM[:SS]']... ['FROM_CM..TO_CM[@YYYY-MM-DD HH:MM[:SS]]']...
+exit 2
+> search x 450 noon y
+parkhere: can't read that time
+usage: parkhere search POSITION_CM LENGTH_CM 'YYYY-MM-DD HH:MM[:SS]' MINUTES [resident] [commercial] [mover]
+                       ['PERMIT@YYYY-MM-DD HH:MM[:SS]']... ['FROM_CM..TO_CM[@YYYY-MM-DD HH:MM[:SS]]']...
+exit 2
+> search x 450 2027-01-06 09:00 y
+parkhere: a position or a length is a whole number
+usage: parkhere search POSITION_CM LENGTH_CM 'YYYY-MM-DD HH:MM[:SS]' MINUTES [resident] [commercial] [mover]
+                       ['PERMIT@YYYY-MM-DD HH:MM[:SS]']... ['FROM_CM..TO_CM[@YYYY-MM-DD HH:MM[:SS]]']...
+exit 2
+> search 1000 450 2027-01-06 09:00 y
+parkhere: the need is a whole number of minutes
+usage: parkhere search POSITION_CM LENGTH_CM 'YYYY-MM-DD HH:MM[:SS]' MINUTES [resident] [commercial] [mover]
+                       ['PERMIT@YYYY-MM-DD HH:MM[:SS]']... ['FROM_CM..TO_CM[@YYYY-MM-DD HH:MM[:SS]]']...
+exit 2
+> search 7000 450 2027-01-06 09:00 60 0..8000@2027-03-07 08:00
+Soonest: Sun 2027-03-07 08:00, from 0.00 to 80.00 m. At 70.00 m: until at least Sun 2027-03-07 09:00
+Here: Sun 2027-03-07 08:00, until at least Sun 2027-03-07 09:00
+> search 7000 450 2027-01-06 09:00 60 0..8000@2027-03-07 08:00:01
+Soonest: nothing in the next 60 days
+Here: nothing in the next 60 days

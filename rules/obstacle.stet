@@ -54,17 +54,36 @@ pub spec fn Search.has_obstacles(
   }
 }
 
+// Reads a search's signs for one period after another. It forgets each sign that's no longer live,
+// so that the later periods don't even have to pass over it.
+pub type Survey { pub readonly search: Search, pub readonly now: Time, live_signs: List<Sign> }
+  claim law.is_sound_search(@search)
+  claim every sign in @live_signs { law.is_sound(sign) }
+  claim law.are_same_from(@live_signs, @search.visit.signs, @now)
+
+pub fn Survey.new(search: Search, now: Time) -> Survey {
+  proved require law.is_sound_search(search)
+
+  Survey { search, now, live_signs: search.visit.signs.filter(sign => sign.is_live(now)) }
+}
+
 // Returns the obstacles from `from` up to `to`, as far as the signs that are posted during a period
 // show them. A start whose stay would outlast the period may have others.
-pub fn Search.obstacles(self, from: Int, to: Int, period: Span) -> List<Obstacle> {
-  proved require law.is_sound_search(self)
-  claim @has_obstacles(result, from, to, period)
+pub fn Survey.obstacles(edit self, from: Int, to: Int, period: Span) -> List<Obstacle> {
+  proved require @now <= period.from
+  claim @search.has_obstacles(result, from, to, period)
+  claim @now == period.from and identical(@search, old @search)
+
+  @now = period.from
+  @live_signs.retain(sign => sign.is_live(period.from))
+  live = Search { ..@search, visit: Visit { ..@search.visit, signs: @live_signs } }
+  proof @search.same_among(@live_signs, period)
 
   var obstacles = List<Obstacle>()
-  for index, space in @taken {
+  for index, space in live.taken {
     invariant every point in from..to {
       every start in period.from..max_time {
-        is_blocked(obstacles, point, start) == law.is_taken(@taken[..index], point, start)
+        is_blocked(obstacles, point, start) == law.is_taken(live.taken[..index], point, start)
       }
     }
 
@@ -73,21 +92,21 @@ pub fn Search.obstacles(self, from: Int, to: Int, period: Span) -> List<Obstacle
   }
 
   // Reading the calendar is the slow part, so it's done once for each sign.
-  posted = @visit.signs.map(sign => {
+  posted = @live_signs.map(sign => {
     is_near = sign.from < to and from < sign.to
-    if is_near { sign.schedule.timeline(@visit.zone, period) } else { Timeline.new() }
+    if is_near { sign.schedule.timeline(live.visit.zone, period) } else { Timeline.new() }
   })
 
-  for index, sign in @visit.signs {
+  for index, sign in @live_signs {
     invariant every point in from..to {
       every start in period.from..max_time {
         is_blocked(obstacles, point, start)
-          == (law.is_taken(@taken, point, start)
-            or any done in 0..index { @is_broken(@visit.signs[done], point, start, period) })
+          == (law.is_taken(live.taken, point, start)
+            or any done in 0..index { live.is_broken(@live_signs[done], point, start, period) })
       }
     }
 
-    @add_sign(
+    live.add_sign(
       edit obstacles,
       index,
       posted,
@@ -98,32 +117,6 @@ pub fn Search.obstacles(self, from: Int, to: Int, period: Span) -> List<Obstacle
   }
 
   obstacles
-}
-
-// Returns the same as `obstacles`, but looks only at `signs`, which leave out some that have ended.
-pub fn Search.obstacles_among(
-  self,
-  signs: [Sign],
-  from: Int,
-  to: Int,
-  period: Span,
-) -> List<Obstacle> {
-  proved require law.is_sound_search(self), every sign in signs { law.is_sound(sign) }
-  proved require law.are_same_from(signs, @visit.signs, period.from)
-  claim @has_obstacles(result, from, to, period)
-
-  fewer = Search { ..self, visit: Visit { ..@visit, signs } }
-  prove every point in from..to {
-    every start in period.from..max_time {
-      departure = min(start + @need, period.to)
-      law.is_open_until(fewer, point, start, departure)
-        == law.is_open_until(self, point, start, departure)
-    }
-  } by {
-    law.same_without_ended_signs(@visit_from(start), signs, point, min(start + @need, period.to))
-  }
-
-  fewer.obstacles(from, to, period)
 }
 
 // A stay from `start` breaks the sign before the period is over.
@@ -280,6 +273,22 @@ spec fn is_left(
 }
 
 // ---- Lemmas ----
+
+// Signs that have ended by the start of a period close no point during it.
+proof fn Search.same_among(self, signs: [Sign], period: Span) {
+  require law.are_same_from(signs, @visit.signs, period.from)
+
+  spec fewer = Search { ..self, visit: Visit { ..@visit, signs } }
+  claim every point: Int {
+    every start in period.from..max_time {
+      departure = min(start + @need, period.to)
+      law.is_open_until(fewer, point, start, departure)
+        == law.is_open_until(self, point, start, departure)
+    }
+  } by {
+    law.same_without_ended_signs(@visit_from(start), signs, point, min(start + @need, period.to))
+  }
+}
 
 proof fn in_force_by_law(
   left: Timeline,

@@ -21,7 +21,8 @@ fn obstacles_to(
 ) -> List<Obstacle> {
   zone = utc()
   visit = Visit { signs, zone, permits, passes, arrival: today.from }
-  Search { visit, need: minutes * 60, taken, horizon: max_time }.obstacles(1000, 5000, today)
+  var survey = Survey(Search { visit, need: minutes * 60, taken, horizon: max_time }, today.from)
+  survey.obstacles(1000, 5000, today)
 }
 
 // The starts that are after one hour of today, and before another.

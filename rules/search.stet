@@ -4,7 +4,7 @@ must only panic explicitly
 
 import ./clock { Time, max_time }
 import ./law
-import ./obstacle { Obstacle, Search }
+import ./obstacle { Obstacle, Search, Survey }
 import ./stretch { Place, Spot, Stretch }
 import ./timeline { Span }
 
@@ -27,13 +27,12 @@ pub fn first_start(search: Search, from: Int, to: Int, length: Int, earliest: Ti
 
   // Each round reads the signs for a period, and skips the starts that they rule out. So the time
   // after the answer costs little, and only a long legal stay takes much memory.
-  var start = earliest, span = first_round, signs = copy search.visit.signs
+  var start = earliest, span = first_round, survey = Survey(search, earliest)
   while start + search.need <= search.horizon {
     decreases (max_time - start, 4 * max_time - span)
     invariant first_round <= span <= 4 * max_time
     invariant span <= 2 * max_time or start + search.need > search.horizon
-    invariant law.are_same_from(signs, search.visit.signs, start)
-    invariant every sign in signs { law.is_sound(sign) }
+    invariant identical(survey.search, search) and survey.now <= start
 
     // No start that's been skipped would have done.
     invariant every sooner in earliest..start {
@@ -41,8 +40,7 @@ pub fn first_start(search: Search, from: Int, to: Int, length: Int, earliest: Ti
     }
 
     period = Span { from: start, to: min(start + span, search.horizon) }
-    signs.retain(sign => not sign.schedule.has_ended(start))
-    var obstacles = search.obstacles_among(signs, from, to, period)
+    var obstacles = survey.obstacles(from, to, period)
     obstacles.sort_by_int(obstacle => obstacle.starts.from)
     start = first_opening(obstacles, from, to, length, start)
 
@@ -140,8 +138,8 @@ pub fn nearest_served(search: Search, spot: Spot, start: Time) -> Stretch? {
   claim law.is_nearest_served(search, result, spot.position, spot.length, spot.curb_length, start)
 
   period = Span { from: start, to: start + search.need }
-  signs = search.visit.signs.filter(sign => not sign.schedule.has_ended(start))
-  var obstacles = search.obstacles_among(signs, 0, spot.curb_length, period)
+  var survey = Survey(search, start)
+  var obstacles = survey.obstacles(0, spot.curb_length, period)
   spec all = obstacles
   obstacles.retain(obstacle => obstacle.starts.from <= start < obstacle.starts.to)
 

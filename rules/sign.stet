@@ -35,7 +35,11 @@ pub fn Pass.is_valid(self) -> Bool { 0 <= @runs_out <= max_time }
 
 pub fn Sign.covers(self, point: Int) -> Bool { @from <= point < @to }
 
-pub fn Sign.is_lifted(self, permits: [Int]) -> Bool {
+// A sign is live until its dates have ended, even before it goes up. Any other can neither end a
+// stay nor set a sign aside, so stays and searches save work by looking only at live ones.
+pub fn Sign.is_live(self, now: Time) -> Bool { not @schedule.has_ended(now) }
+
+pub fn Sign.names_any(self, permits: [Int]) -> Bool {
   @lifted_by.any(permit => permits.has(permit))
 }
 
@@ -119,7 +123,7 @@ pub fn Sign.next_in_force(
 }
 
 // Returns when this sign makes a vehicle with no permit leave a point, or `horizon` if it doesn't
-// before then. `neighbors` are all the signs that cover that point.
+// before then. `neighbors` are the signs that cover that point, and need only be the live ones.
 pub fn Sign.deadline(
   self,
   neighbors: [Sign],

@@ -96,7 +96,7 @@ pub fn Visit.allows(self, point: Int, departure: Time) -> Bool {
   // This looks further in steps, as `stay` does. Before each long one, it tries just the end of the
   // stay, where a far date shows without the days before it being followed. A vehicle that couldn't
   // stay even if it came that late can't stay from the arrival.
-  neighbors = @signs_at(point)
+  neighbors = @live_signs_at(point)
   proof law.ended_signs_play_no_part(self, point, neighbors)
   var span = seconds_per_week
   loop {
@@ -125,15 +125,11 @@ fn Visit.is_sent_away(self, neighbors: [Sign], departure: Time) -> Bool {
   neighbors.any(sign => @deadline(sign, neighbors, departure) < departure)
 }
 
-// A sign whose dates have ended by the arrival plays no part in a stay.
-fn Visit.meets(self, sign: Sign, point: Int) -> Bool {
-  sign.covers(point) and not sign.schedule.has_ended(@arrival)
+fn Visit.live_signs_at(self, point: Int) -> List<Sign> {
+  @signs.filter(sign => sign.covers(point) and sign.is_live(@arrival))
 }
 
-fn Visit.signs_at(self, point: Int) -> List<Sign> { @signs.filter(sign => @meets(sign, point)) }
-
-// Returns the next point at which the signs that it meets change, or `end` if there's none before
-// that.
+// Returns the next point at which the live signs change, or `end` if there's none before that.
 pub fn Visit.next_edge(self, point: Int, end: Int) -> Int {
   claim result <= end and (point < result or result == end)
   claim every sign in @signs {
@@ -143,7 +139,7 @@ pub fn Visit.next_edge(self, point: Int, end: Int) -> Int {
 
   var edge = end
   for sign in @signs {
-    if sign.schedule.has_ended(@arrival) { continue }
+    if not sign.is_live(@arrival) { continue }
     if point < sign.from < edge { edge = sign.from }
     if point < sign.to < edge { edge = sign.to }
   }
@@ -170,7 +166,7 @@ fn Visit.shorten(self, so_far: Stay, point: Int, horizon: Time) -> Stay {
       and result.departure < horizon
       and law.breaks(self, @signs[named], point, result.departure + 1))
 
-  neighbors = @signs_at(point)
+  neighbors = @live_signs_at(point)
   proof law.ended_signs_play_no_part(self, point, neighbors)
   var stay = so_far
   for index, sign in @signs {
@@ -185,7 +181,7 @@ fn Visit.shorten(self, so_far: Stay, point: Int, horizon: Time) -> Stay {
       }
     }
 
-    if not @meets(sign, point) { continue }
+    if not (sign.covers(point) and sign.is_live(@arrival)) { continue }
 
     // This looks a second past the departure, to see a sign that ends the stay at the same time.
     far_enough = min(horizon, stay.departure + 1)
@@ -235,7 +231,7 @@ pub fn Visit.lifted_until(self, sign: Sign) -> Int {
   claim result >= 0
   claim every now in 0..max_time { law.is_lifted(self, sign, now) == (now < result) }
 
-  if sign.is_lifted(@permits) { return max_time }
+  if sign.names_any(@permits) { return max_time }
   var until = 0
   for pass in @passes {
     if sign.lifted_by.has(pass.permit) { until = max(until, pass.runs_out) }

@@ -25,6 +25,19 @@ pub data Stay {
   sign: Size?,
 }
 
+// A sign that's always set aside has to be followed day by day, as far as it's asked to be. So a
+// visit looks a week ahead, and further only while no sign ends the stay. This gives the seconds to
+// look ahead after a look of `span`, which is 0 at first.
+//
+// Each look starts again from the arrival. With sixteen, the earlier looks add only a fifteenth to
+// a whole one, where doubling would add as much again. A larger factor would save little more, and
+// would look further past the end of a short stay.
+fn next_span(span: Int) -> Int {
+  proved require 0 <= span <= max_time
+
+  max(seconds_per_week, 16 * span)
+}
+
 // Returns the stay of a vehicle that reaches from `from` up to `to`.
 pub fn Visit.stay(self, from: Int, to: Int, horizon: Time) -> Stay {
   proved require @arrival <= horizon, every sign in @signs { law.is_sound(sign) }
@@ -33,16 +46,14 @@ pub fn Visit.stay(self, from: Int, to: Int, horizon: Time) -> Stay {
   claim law.is_forced(self, from, to, result, horizon)
   claim law.names_the_first(self, from, to, result)
 
-  // A sign that's always set aside has to be followed day by day, as far as it's asked to be. So
-  // this looks a week ahead, and further only while no sign ends the stay.
-  var span = seconds_per_week
+  var span = next_span(0)
   loop {
     decreases horizon - @arrival - span
 
     until = min(@arrival + span, horizon)
     stay = @stay_until(from, to, until)
     if stay.sign is not none or until == horizon { return stay }
-    span *= 16
+    span = next_span(span)
   }
 }
 
@@ -93,12 +104,9 @@ pub fn Visit.allows(self, point: Int, departure: Time) -> Bool {
   proved require @arrival <= departure, every sign in @signs { law.is_sound(sign) }
   claim result == law.is_legal_at(self, point, departure)
 
-  // This looks further in steps, as `stay` does. Before each long one, it tries just the end of the
-  // stay, where a far date shows without the days before it being followed. A vehicle that couldn't
-  // stay even if it came that late can't stay from the arrival.
   neighbors = @live_signs_at(point)
   proof law.ended_signs_play_no_part(self, point, neighbors)
-  var span = seconds_per_week
+  var span = next_span(0)
   loop {
     decreases departure - @arrival - span
 
@@ -106,14 +114,18 @@ pub fn Visit.allows(self, point: Int, departure: Time) -> Bool {
     proof law.leaving_early_is_legal(self, point, until, departure)
     if @is_sent_away(neighbors, until) { return false }
     if until == departure { return true }
-    if span * 16 <= departure - @arrival {
+
+    // Before a long look, this tries just the end of the stay, where a far date shows without the
+    // days before it being followed. A vehicle that couldn't stay even if it came that late can't
+    // stay from the arrival.
+    if next_span(span) <= departure - @arrival {
       late = Visit { ..self, arrival: departure - span }
       proof law.arriving_late_is_legal(self, point, late.arrival, departure)
       proof law.ended_signs_play_no_part(late, point, neighbors)
       if late.is_sent_away(neighbors, departure) { return false }
     }
 
-    span *= 16
+    span = next_span(span)
   }
 }
 

@@ -1,3 +1,4 @@
+import ./rules/clock { max_time }
 import ./rules/helpers { at, pacific, utc }
 import ./rules/schedule { Hours, Schedule, weekdays }
 

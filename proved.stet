@@ -2,9 +2,10 @@
 // they were given, so they'd catch a mistake in rules/law.stet, which only their proofs use.
 // They do rely on rules/calendar.stet for when a sign is posted.
 
-import ./curb { Curb, Query, is_sensible_search, search_of }
+import ./curb { Curb, Query }
 import ./rules/calendar
 import ./rules/clock { Time, TimeZone, max_time }
+import ./rules/contract { CheckCall, SearchCall }
 import ./rules/law
 import ./rules/obstacle { Space }
 import ./rules/schedule { Schedule }
@@ -55,15 +56,20 @@ pub proof fn a_permit_never_hurts(
   if curb.check_with_passes(zone, query, passes) returns without {
     other = Query { ..query, permits: more }
     departure = without.stay.departure
+    before = visit_of(curb, zone, query, passes)
+    after = visit_of(curb, zone, other, more_passes)
+    to = query.position + query.length
 
-    law.is_latest(
-      visit_of(curb, zone, other, more_passes),
-      query.position,
-      query.position + query.length,
-      curb.check_with_passes(zone, other, more_passes).stay,
-      query.horizon,
-      departure,
-    )
+    // Whatever was lifted still is, so the same stay is still legal.
+    prove every sign in curb.signs {
+      every now in query.arrival..departure {
+        if law.is_lifted(before, sign, now) { law.is_lifted(after, sign, now) }
+      }
+    }
+
+    prove law.is_legal(after, query.position, to, departure)
+    stay = curb.check_with_passes(zone, other, more_passes).stay
+    law.is_latest(after, query.position, to, stay, query.horizon, departure)
   }
 }
 
@@ -330,10 +336,12 @@ proof fn serves_as_checked(
   position: Int,
   start: Time,
 ) {
-  require is_sensible_search(curb, query, minutes, taken, passes)
+  spec call = SearchCall { check: CheckCall { curb, zone, query, passes }, minutes, taken }
+
+  require call.is_sensible()
   require 0 <= position <= curb.length - query.length
 
-  spec search = search_of(curb, zone, query, minutes, taken, passes)
+  spec search = call.search()
   spec there = Query { ..query, position, arrival: start }
   claim law.serves(search, position, position + query.length, start)
     == can_park(curb, zone, there, minutes, taken, passes)

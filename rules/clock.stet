@@ -3,6 +3,7 @@
 must only panic explicitly
 
 import zone
+import ./tzif
 
 // Times are Unix times, in seconds. This is the last that's accepted: the start of the year 9999.
 export const max_time = 253_370_764_800
@@ -33,6 +34,24 @@ pub spec fn TimeZone.offset_at(self, now: Time) -> zone.OffsetSeconds {
   }
 }
 
+// The clocks are `offset` seconds ahead of UTC, at least until just before `until`.
+pub data Reading { offset: zone.OffsetSeconds, until: Time }
+
+pub fn TimeZone.reading(self, now: Time) -> Reading {
+  claim now < result.until or now == max_time
+  claim result.offset == @offset_at(now)
+  claim every later: Time {
+    if now <= later < result.until { @offset_at(later) == result.offset }
+  }
+
+  match @eras.get(@eras.partition_point(era => era.end <= now)) {
+    some(era) => Reading { offset: era.offset, until: era.end }
+    none => Reading { offset: @last_offset, until: max_time }
+  }
+}
+
+// ---- Making a zone ----
+
 // Reads the contents of a TZif file, such as those in a zoneinfo folder, or a POSIX TZ string such
 // as "PST8PDT,M3.2.0,M11.1.0" or "JST-9". A string that names a summer time but gives no dates for
 // it, such as "CET-1CEST" or "PST8PDT", is refused with `no_summer_dates`. So is a file that
@@ -42,11 +61,7 @@ export fn TimeZone.new(definition: [u8]) -> TimeZone fails BadTimeZone {
   claim terminates
   claim match zone.parse_tzif(definition) {
     none => fails :unreadable
-    some(given) => if lacks_dates(definition, given) or is_file_that_runs_out(definition) {
-      fails :no_summer_dates
-    } else {
-      succeeds
-    }
+    some(given) => if lacks_dates(definition, given) { fails :no_summer_dates } else { succeeds }
   }
 
   claim if succeeds and zone.parse_tzif(definition) is some(given) {
@@ -56,17 +71,10 @@ export fn TimeZone.new(definition: [u8]) -> TimeZone fails BadTimeZone {
   }
 
   source = zone.parse_tzif(definition) else fail :unreadable
-
-  // The zone library has such a file keep its last offset for good.
-  if is_file_that_runs_out(definition) { fail :no_summer_dates }
-
-  // The zone library gives such a string the dates of the United States, and doesn't say so.
-  if not can_hold_dates(definition) and source.next_change(Moment.epoch()) is not none {
-    fail :no_summer_dates
-  }
+  if is_guessed(definition, source) { fail :no_summer_dates }
 
   var eras = List<Era>(), start: Time = 0
-  while next_change(source, start) is some(end) {
+  while era_end(source, start) is some(end) {
     decreases max_time - start
     invariant every era in eras { era.end <= start }
     invariant every now: Time {
@@ -83,38 +91,20 @@ export fn TimeZone.new(definition: [u8]) -> TimeZone fails BadTimeZone {
   TimeZone { eras, last_offset: offset_in(source, start) }
 }
 
-// Whether it's a zone's file with no TZ string for the time after its listed changes.
-fn is_file_that_runs_out(definition: [u8]) -> Bool {
-  definition.starts_with("TZif") and (closing_string(definition) else "").is_empty()
+// Whether the zone library has made up some of a zone's clocks, which it does without saying so. It
+// keeps a file's last offset for good if no TZ string follows. And it gives the dates of the United
+// States to a string that has none, which would come after a comma.
+fn is_guessed(definition: [u8], source: zone.Zone) -> Bool {
+  if definition.starts_with("TZif") { return not tzif.has_closing_string(definition) }
+  not definition.has(',') and source.next_change(Moment.epoch()) is not none
 }
 
-// A file of version 1 has one block of changes, and no string. Later ones have two, and then the
-// string between newlines. It needn't be the last line, since readers ignore whatever follows it.
-fn closing_string(file: [u8]) -> [u8]? {
-  if file.get(4) == 0 { return none }
-  footer = try after_block(try after_block(file, 4), 8)
-  (try footer.strip_prefix("\n")).cut('\n').0
-}
-
-// Returns what follows a header and its block, whose times have `time_size` bytes (RFC 8536, 3.2).
-fn after_block(bytes: [u8], time_size: u8) -> [u8]? {
-  flags = Int(try bytes.be32(20)) + Int(try bytes.be32(24))
-  leap_seconds = Int(try bytes.be32(28)) * (Int(time_size) + 4)
-  changes = Int(try bytes.be32(32)) * (Int(time_size) + 1)
-  offsets = Int(try bytes.be32(36)) * 6
-  names = Int(try bytes.be32(40))
-  bytes.slice(44 + changes + offsets + names + leap_seconds + flags, bytes.size)
-}
-
-// A file lists its dates, and a TZ string can only give them after a comma.
-fn can_hold_dates(definition: [u8]) -> Bool {
-  definition.starts_with("TZif") or definition.has(',')
-}
-
-// It's a TZ string with no comma, and yet the zone that's read from it has more than one kind of
-// time. A summer time counts even if its offset is the same as the winter's.
+// It's a file with no closing string. Or it's a TZ string with no comma, and yet the zone that's
+// read from it has more than one kind of time. A summer time counts even if its offset is the same
+// as the winter's.
 pub spec fn lacks_dates(definition: [u8], given: zone.Zone) -> Bool {
-  not definition.starts_with("TZif") and not definition.has(',') and any later: Moment {
+  if definition.starts_with("TZif") { return not tzif.has_closing_string(definition) }
+  not definition.has(',') and any later: Moment {
     Moment.epoch() <= later and given.offset_at(later) != given.offset_at(Moment.epoch())
   }
 }
@@ -124,7 +114,7 @@ fn offset_in(source: zone.Zone, now: Time) -> zone.OffsetSeconds {
 }
 
 // Returns the first whole second after `now` by which the clocks may have been changed.
-fn next_change(source: zone.Zone, now: Time) -> Time? {
+fn era_end(source: zone.Zone, now: Time) -> Time? {
   claim if result is some(end) { now < end }
   claim every later: Time {
     if now <= later < (result else max_time + 1) {
@@ -136,20 +126,4 @@ fn next_change(source: zone.Zone, now: Time) -> Time? {
 
   // A zone's changes are on whole seconds, but its library doesn't promise that.
   Time.of(change.micros().ceil_div(1_000_000))
-}
-
-// The clocks are `offset` seconds ahead of UTC, at least until just before `until`.
-pub data Reading { offset: zone.OffsetSeconds, until: Time }
-
-pub fn TimeZone.reading(self, now: Time) -> Reading {
-  claim now < result.until or now == max_time
-  claim result.offset == @offset_at(now)
-  claim every later: Time {
-    if now <= later < result.until { @offset_at(later) == result.offset }
-  }
-
-  match @eras.get(@eras.partition_point(era => era.end <= now)) {
-    some(era) => Reading { offset: era.offset, until: era.end }
-    none => Reading { offset: @last_offset, until: max_time }
-  }
 }

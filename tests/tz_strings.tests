@@ -1,19 +1,7 @@
 // Which TZ strings make a zone, and what a driver is then told.
 
-import /curb { Curb, Query }
 import /rules/clock { TimeZone, max_time }
-import /rules/helpers { daily }
-import /rules/schedule { Schedule }
-import /rules/sign { Sign }
-
-const los_angeles: [u8] = embed "zones/los_angeles.tzif"
-
-// The curb has no parking from 6:00 to 8:00 every day.
-fn leave_by(definition: [u8], arrival: Int) -> Int {
-  ban = Sign { rule: :no_parking, from: 0, to: 8000, schedule: Schedule { hours: [daily(6, 8)] } }
-  car = Query { position: 0, length: 450, arrival, horizon: arrival + 30 * 86_400 }
-  Curb { length: 8000, signs: [ban] }.check(TimeZone.new(definition), car).stay.departure
-}
+import ./morning_ban { leave_by }
 
 test "a summer time with no dates is refused, even if its offset is given" {
   definition = each("AEST-10AEDT", "CET-1CEST", "PST8PDT", "EST5EDT4", "<+1030>-10:30<+11>-11")
@@ -26,7 +14,6 @@ test "a zone that gives its dates, or has no summer time, sends a driver away as
   expect leave_by("JST-9", 1_799_179_200) == 1_799_182_800
   expect leave_by("<+0545>-5:45", 1_799_190_900) == 1_799_194_500
   expect leave_by("PST8PDT,M3.2.0,M11.1.0", 1_799_240_400) == 1_799_244_000
-  expect leave_by(los_angeles, 1_799_240_400) == 1_799_244_000
 }
 
 test "Berlin keeps winter time on 15 March, when the United States has already changed" {
@@ -45,6 +32,21 @@ test "UTC-8 is eight hours ahead of UTC, as POSIX says, and San Francisco's wint
 test "a string that can't be read is refused as unreadable, whether or not it has dates" {
   definition = each("CET-1CEST,", "CET-1CEST,M3.5.0", "Mars/Olympus", "CET-1CEST\n", "TZif2ABC")
   expect TimeZone.new(definition) fails :unreadable
+}
+
+test "a TZ string that's cut short in its dates, or has one that doesn't exist, is refused" {
+  expect TimeZone.new(
+    each(
+      "PST",
+      "PST8PDT,",
+      "PST8PDT,M3.2.0",
+      "PST8PDT,M3.2.0,M11.1",
+      "PST8PDT,M13.2.0,M11.1.0",
+      "PST8PDT,M3.6.0,M11.1.0",
+      "PST8PDT,M3.2.7,M11.1.0",
+      "PST8PDT,M3.2.0,M11.1.0\0",
+    )
+  ) fails :unreadable
 }
 
 // A part of a TZ string is chosen from these by a drawn number.

@@ -5,9 +5,9 @@
 import tzdata
 import /curb { Curb, Query }
 import /rules/clock { TimeZone, max_time }
-import /rules/helpers { at, daily }
-import /rules/schedule { Schedule }
+import /rules/helpers { at }
 import /rules/sign { Sign }
+import ./morning_ban { leave_by }
 
 const los_angeles: [u8] = embed "zones/los_angeles.tzif"
 const leap_seconds: [u8] = embed "zones/leap_seconds.tzif"
@@ -42,12 +42,12 @@ test "every file in IANA's database is accepted" {
   for name in tzdata.names() { expect TimeZone.new(file_of(name)) succeeds }
 }
 
-test "with Los Angeles's whole file, a driver who arrives during a ban in January may not park" {
-  ban = Sign { rule: :no_parking, from: 0, to: 8000, schedule: Schedule { hours: [daily(6, 8)] } }
-  arrival = at("2027-01-06 15:30")  // The clocks show 7:30.
-  car = Query { position: 0, length: 450, arrival, horizon: arrival + 30 * 86_400 }
-  expect Curb { length: 8000, signs: [ban] }.check(TimeZone.new(los_angeles), car).stay.departure
-    == arrival
+test "with Los Angeles's whole file, a driver may park until a ban in January, and not during it" {
+  five = at("2027-01-06 13:00")
+  expect leave_by(los_angeles, five) == five + 3600
+
+  half_past_seven = at("2027-01-06 15:30")
+  expect leave_by(los_angeles, half_past_seven) == half_past_seven
 }
 
 test "a file that doesn't close with a TZ string is refused, even if it lists no summer time" {
@@ -131,19 +131,4 @@ test "a file with any one byte damaged is refused, or is a zone that a stay can 
   }
 
   expect 0 < accepted < file.size
-}
-
-test "a TZ string that's cut short in its dates, or has one that doesn't exist, is refused" {
-  expect TimeZone.new(
-    each(
-      "PST",
-      "PST8PDT,",
-      "PST8PDT,M3.2.0",
-      "PST8PDT,M3.2.0,M11.1",
-      "PST8PDT,M13.2.0,M11.1.0",
-      "PST8PDT,M3.6.0,M11.1.0",
-      "PST8PDT,M3.2.7,M11.1.0",
-      "PST8PDT,M3.2.0,M11.1.0\0",
-    )
-  ) fails :unreadable
 }

@@ -2,22 +2,14 @@
 #include <pthread.h>
 #include <stdatomic.h>
 
-#include "curb.h"
-#include "expect.h"
+#include "fixtures.h"
 #include "guard.h"  // test/hosts.sh copies this out of README.md.
 
-enum { HOUR = 3600, DAY = 24 * HOUR };
-static const int64_t nine_am = 1799254800;  // Wednesday 6 January 2027, in San Francisco.
-static const char pacific[] = "PST8PDT,M3.2.0,M11.1.0";
-static const curb_Bytes definition = {(const uint8_t *)pacific, sizeof pacific - 1};
-static const curb_Hours daytime = {.days = curb_weekdays, .start = 8 * 60, .end = 18 * 60};
-static const curb_Sign two_hours = {.rule = {.kind = curb_Rule_limit, .limit = 120}, .to = 6000,
-                                    .schedule = {.hours = {&daytime, 1}}};
-static const curb_Query car = {.position = 1000, .length = 450, .arrival = nine_am, .horizon = nine_am + 30 * DAY};
 static curb_TimeZoneOrBadTimeZone zone;
 
 static void test_a_mended_sign_is_answered_with_the_same_zone(void) {
-  curb_Sign sign = two_hours;
+  curb_Sign sign = two_hours(0, 6000);
+  curb_Query car = car_at(1000);
   curb_Curb curb = {.length = 8000, .signs = {&sign, 1}};
   curb_AnswerOrProblem answer;
 
@@ -61,6 +53,7 @@ enum { CHECK, CHECK_WITH_PASSES, SEARCH, SEARCH_WITH_PASSES, QUESTIONS };
 static curb_TryStatus ask(int question, curb_Sign sign) {
   curb_AnswerOrProblem answer;
   curb_OffersOrProblem offers;
+  curb_Query car = car_at(1000);
   curb_Curb curb = {.length = 8000, .signs = {&sign, 1}};
   curb_PassSlice passes = {&(curb_Pass){.permit = 1, .runs_out = nine_am + DAY}, 1};
   curb_SpaceSlice taken = {&(curb_Space){.from = 6000, .to = 8000}, 1};
@@ -82,19 +75,19 @@ static curb_TryStatus ask(int question, curb_Sign sign) {
 
 // Stops each question with a bad kind, and at each block that it allocates. The next one is always answered.
 static void *stop_in_every_way(void *unused) {
-  curb_Sign bad = two_hours;
+  curb_Sign good = two_hours(0, 6000), bad = good;
   bad.rule.kind = 99;
   for (int round = 0; round < 200 * QUESTIONS; round++) {
     int question = round % QUESTIONS;
     EXPECT(ask(question, bad) == curb_PANICKED);
-    EXPECT(ask(question, two_hours) == curb_RETURNED);
+    EXPECT(ask(question, good) == curb_RETURNED);
 
     for (long room = 0;; room++) {
       blocks_left = room;
-      curb_TryStatus status = ask(question, two_hours);
+      curb_TryStatus status = ask(question, good);
       blocks_left = -1;
       if (status == curb_RETURNED && room > 0) break;
-      EXPECT(status == curb_OUT_OF_MEMORY && ask(question, two_hours) == curb_RETURNED);
+      EXPECT(status == curb_OUT_OF_MEMORY && ask(question, good) == curb_RETURNED);
     }
   }
   return unused;
@@ -116,10 +109,10 @@ static void test_a_stopped_load_loses_no_other_zone(void) {
     curb_Heap other_heap = {0};
     curb_TimeZoneOrBadTimeZone other;
     blocks_left = room;
-    status = load_zone(&other_heap, definition, &other);
+    status = load_zone(&other_heap, bytes_of(pacific), &other);
     blocks_left = -1;
     curb_free_heap(&other_heap);
-    EXPECT(ask(CHECK, two_hours) == curb_RETURNED && blocks_held == held);
+    EXPECT(ask(CHECK, two_hours(0, 6000)) == curb_RETURNED && blocks_held == held);
     EXPECT(status == curb_OUT_OF_MEMORY || (status == curb_RETURNED && room > 0));
   }
 }
@@ -129,7 +122,8 @@ int main(void) {
   curb_use_allocator(&allocator);
 
   curb_Heap zone_heap = {0};
-  EXPECT(load_zone(&zone_heap, definition, &zone) == curb_RETURNED && zone.kind == curb_TimeZoneOrBadTimeZone_ok);
+  EXPECT(load_zone(&zone_heap, bytes_of(pacific), &zone) == curb_RETURNED);
+  EXPECT(zone.kind == curb_TimeZoneOrBadTimeZone_ok);
   test_a_mended_sign_is_answered_with_the_same_zone();
   test_threads_stop_calls_and_lose_nothing();
   test_a_stopped_load_loses_no_other_zone();

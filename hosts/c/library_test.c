@@ -1,30 +1,10 @@
 // Tests what only a program in C shows: bad values at the boundary, threads, and large curbs.
 #include <pthread.h>
-#include <stdio.h>
-#include <stdlib.h>
-#include <string.h>
 #include <time.h>
 
-#include "curb.h"
-#include "expect.h"
+#include "fixtures.h"
 
-enum { HOUR = 3600, DAY = 24 * HOUR };
-static const int64_t nine_am = 1799254800;  // Wednesday 6 January 2027, in San Francisco.
-static const curb_Hours daytime = {.days = curb_weekdays, .start = 8 * 60, .end = 18 * 60};
 static curb_TimeZone zone;
-
-static curb_TimeZoneOrBadTimeZone read_zone(const char *text) {
-  return curb_TimeZone_new((curb_Bytes){(const uint8_t *)text, strlen(text)});
-}
-
-static curb_Sign two_hours(int64_t from, int64_t to) {
-  return (curb_Sign){.rule = {.kind = curb_Rule_limit, .limit = 120}, .from = from, .to = to,
-                     .schedule = {.hours = {&daytime, 1}}};
-}
-
-static curb_Query car_at(int64_t position) {
-  return (curb_Query){.position = position, .length = 450, .arrival = nine_am, .horizon = nine_am + 30 * DAY};
-}
 
 static curb_Answer ask(curb_Curb curb, curb_Query query) {
   curb_AnswerOrProblem answer = curb_Curb_check(&curb, &zone, &query);
@@ -48,10 +28,10 @@ static void test_fields_left_zero(void) {
 }
 
 static void test_bad_zone(void) {
-  curb_TimeZoneOrBadTimeZone made = read_zone("Pacific Time");
+  curb_TimeZoneOrBadTimeZone made = curb_TimeZone_new(bytes_of("Pacific Time"));
   EXPECT(made.kind == curb_TimeZoneOrBadTimeZone_failed && made.failed == curb_BadTimeZone_unreadable);
 
-  made = read_zone("AEST-10AEDT");
+  made = curb_TimeZone_new(bytes_of("AEST-10AEDT"));
   EXPECT(made.kind == curb_TimeZoneOrBadTimeZone_failed && made.failed == curb_BadTimeZone_no_summer_dates);
 }
 
@@ -204,9 +184,7 @@ static void test_farthest_search(void) {
 }
 
 int main(void) {
-  curb_TimeZoneOrBadTimeZone made = read_zone("PST8PDT,M3.2.0,M11.1.0");
-  EXPECT(made.kind == curb_TimeZoneOrBadTimeZone_ok);
-  zone = made.ok;
+  zone = pacific_zone();
 
   test_fields_left_zero();
   test_bad_zone();

@@ -1,16 +1,12 @@
 // Tests that an answer takes only the work that it needs. Most tests compare the processor time of
 // two calls, so they don't depend on how fast or busy the machine is.
 #include <math.h>
-#include <string.h>
 #include <time.h>
 
-#include "curb.h"
-#include "expect.h"
+#include "fixtures.h"
 
-enum { HOUR = 3600, DAY = 24 * HOUR, WEEK = 7 * DAY, MAX_SIGNS = 2000 };
-static const int64_t nine_am = 1799254800;  // Wednesday 6 January 2027, in San Francisco.
+enum { MAX_SIGNS = 2000 };
 static const int64_t resident = 1;
-static const curb_Hours daytime = {.days = curb_weekdays, .start = 8 * 60, .end = 18 * 60};
 static curb_TimeZone zone;
 
 typedef struct { int64_t length; size_t count; curb_Sign signs[MAX_SIGNS]; } Block;
@@ -47,15 +43,19 @@ static Timed ask_with_passes(const Block *block, curb_Query query, curb_PassSlic
 
 static Timed ask(const Block *block, curb_Query query) { return ask_with_passes(block, query, (curb_PassSlice){0}); }
 
+static curb_Sign two_hours_except_residents(int64_t from, int64_t to) {
+  curb_Sign sign = two_hours(from, to);
+  sign.precedence = 1;
+  sign.lifted_by = (curb_IntSlice){&resident, 1};
+  return sign;
+}
+
 // No parking in the daytime, apart from a two-hour bay of 6 m at the start of every 10 m.
 static Block block_of_bays(int bays) {
   Block block = {.length = bays * 1000};
   add(&block, (curb_Sign){.rule = {.kind = curb_Rule_no_parking}, .to = block.length,
                           .schedule = {.hours = {&daytime, 1}}});
-  for (int i = 0; i < bays; i++) {
-    add(&block, (curb_Sign){.rule = {.kind = curb_Rule_limit, .limit = 120}, .from = i * 1000, .to = i * 1000 + 600,
-                            .precedence = 1, .schedule = {.hours = {&daytime, 1}}, .lifted_by = {&resident, 1}});
-  }
+  for (int i = 0; i < bays; i++) add(&block, two_hours_except_residents(i * 1000, i * 1000 + 600));
   return block;
 }
 
@@ -324,8 +324,7 @@ static void test_time_after_the_offers_costs_little(void) {
 
 static void test_closures_that_are_over_cost_little(void) {
   Block block = {.length = BLOCK};
-  add(&block, (curb_Sign){.rule = {.kind = curb_Rule_limit, .limit = 120}, .to = BLOCK, .precedence = 1,
-                          .schedule = {.hours = {&daytime, 1}}, .lifted_by = {&resident, 1}});
+  add(&block, two_hours_except_residents(0, BLOCK));
   for (int i = 1; i <= 1600; i++) {
     int64_t from = i * 37 % 6500, starts = nine_am - i * DAY;
     add(&block, (curb_Sign){.rule = {.kind = curb_Rule_no_parking}, .from = from, .to = from + 1500, .precedence = 4,
@@ -394,14 +393,13 @@ static void test_ended_signs_add_little_to_any_search(void) {
 // A sign costs as little once it has come down during the stay, or the search.
 static void test_signs_that_end_soon_cost_little(void) {
   Block bare = {.length = BLOCK}, block = with_ended_signs(bare, 0, nine_am + HOUR);
-  curb_Rule two_hours = {.kind = curb_Rule_limit, .limit = 120};
-  for (size_t at = 0; at < block.count; at++) block.signs[at].rule = two_hours;
-  curb_Query near = {.length = 450, .arrival = nine_am, .horizon = nine_am + 30 * DAY}, far = near;
+  curb_Sign limit = two_hours(0, BLOCK);
+  for (size_t at = 0; at < block.count; at++) block.signs[at].rule = limit.rule;
+  curb_Query near = car_at(0), far = near;
   far.horizon = curb_max_time;
   EXPECT(ask(&block, far).seconds < 10 * ask(&block, near).seconds);
 
-  // Nothing serves under this limit, so every day of a century is read.
-  curb_Sign limit = {.rule = two_hours, .to = BLOCK, .schedule = {.hours = {&daytime, 1}}};
+  // Nothing serves under the limit, so every day of a century is read.
   add(&bare, limit);
   add(&block, limit);
   far.horizon = nine_am + (int64_t)100 * 365 * DAY;
@@ -410,10 +408,7 @@ static void test_signs_that_end_soon_cost_little(void) {
 }
 
 int main(void) {
-  const char *tz = "PST8PDT,M3.2.0,M11.1.0";
-  curb_TimeZoneOrBadTimeZone made = curb_TimeZone_new((curb_Bytes){(const uint8_t *)tz, strlen(tz)});
-  EXPECT(made.kind == curb_TimeZoneOrBadTimeZone_ok);
-  zone = made.ok;
+  zone = pacific_zone();
 
   test_two_hours_in_a_bay_with_the_farthest_horizon();
   test_bays_that_are_passed_cost_little();

@@ -25,5 +25,8 @@ dist/guard_test
 compile zone_file_test
 dist/zone_file_test tests/zones/los_angeles.tzif
 
+compile largest_test
+dist/largest_test
+
 compile work_test
 dist/work_test

@@ -1,9 +1,7 @@
 // Tests that an answer takes only the work that it needs. Most tests compare the processor time of
 // two calls, so they don't depend on how fast or busy the machine is.
-#include <math.h>
-#include <time.h>
-
 #include "fixtures.h"
+#include "timer.h"
 
 enum { MAX_SIGNS = 2000 };
 static const int64_t resident = 1;
@@ -17,28 +15,14 @@ static void add(Block *block, curb_Sign sign) {
   block->signs[block->count++] = sign;
 }
 
-static double processor_seconds(void) {
-  struct timespec now;
-  EXPECT(clock_gettime(CLOCK_THREAD_CPUTIME_ID, &now) == 0);
-  return now.tv_sec + now.tv_nsec / 1e9;
-}
+static curb_Curb curb_of(const Block *block) { return (curb_Curb){block->length, {block->signs, block->count}}; }
 
-// Gives the best of three timings, each long enough for the clock to measure.
 static Timed ask_with_passes(const Block *block, curb_Query query, curb_PassSlice passes) {
-  curb_Curb curb = {.length = block->length, .signs = {block->signs, block->count}};
-  Timed timed = {.seconds = INFINITY};
-  for (int round = 0; round < 3; round++) {
-    double start = processor_seconds(), spent;
-    int calls = 0;
-    do {
-      curb_AnswerOrProblem answer = curb_Curb_check_with_passes(&curb, &zone, &query, passes);
-      EXPECT(answer.kind == curb_AnswerOrProblem_ok);
-      timed.answer = answer.ok;
-      calls++;
-    } while ((spent = processor_seconds() - start) < 200e-6);
-    if (spent / calls < timed.seconds) timed.seconds = spent / calls;
-  }
-  return timed;
+  curb_Curb curb = curb_of(block);
+  curb_AnswerOrProblem answer;
+  double seconds = BEST_SECONDS(3, answer = curb_Curb_check_with_passes(&curb, &zone, &query, passes));
+  EXPECT(answer.kind == curb_AnswerOrProblem_ok);
+  return (Timed){answer.ok, seconds};
 }
 
 static Timed ask(const Block *block, curb_Query query) { return ask_with_passes(block, query, (curb_PassSlice){0}); }
@@ -93,10 +77,10 @@ static void test_a_long_pass_costs_little(void) {
   curb_Curb curb = {.length = 450, .signs = {block.signs, block.count}};
   curb_Query query = {.length = 450, .arrival = nine_am, .horizon = curb_max_time};
   curb_Pass pass = {.permit = resident, .runs_out = curb_max_time - WEEK};
+  curb_PassSlice passes = {&pass, 1};
 
-  double start = processor_seconds();
-  curb_AnswerOrProblem answer = curb_Curb_check_with_passes(&curb, &zone, &query, (curb_PassSlice){&pass, 1});
-  EXPECT(processor_seconds() - start < 0.010);
+  curb_AnswerOrProblem answer;
+  EXPECT(BEST_SECONDS(1, answer = curb_Curb_check_with_passes(&curb, &zone, &query, passes)) < 0.010);
   EXPECT(answer.kind == curb_AnswerOrProblem_ok && answer.ok.stay.sign.is_some);
   EXPECT(answer.ok.stay.departure >= pass.runs_out);
 }
@@ -244,18 +228,13 @@ enum { SIGNS = 30, SPACES = 20, BLOCK = 8000 };
 
 typedef struct { curb_Offers offers; double seconds; } TimedSearch;
 
-// Gives the best of ten timings, since a shared machine can be ten times slower for several in a row.
+// This takes ten rounds, since a shared machine can be ten times slower for several in a row.
 static TimedSearch search_for(const Block *block, curb_Query query, int64_t minutes, curb_SpaceSlice taken) {
-  curb_Curb curb = {.length = block->length, .signs = {block->signs, block->count}};
-  TimedSearch timed = {.seconds = INFINITY};
-  for (int round = 0; round < 10; round++) {
-    double start = processor_seconds();
-    curb_OffersOrProblem offers = curb_Curb_search(&curb, &zone, &query, minutes, taken);
-    double spent = processor_seconds() - start;
-    EXPECT(offers.kind == curb_OffersOrProblem_ok);
-    if (spent < timed.seconds) timed = (TimedSearch){offers.ok, spent};
-  }
-  return timed;
+  curb_Curb curb = curb_of(block);
+  curb_OffersOrProblem offers;
+  double seconds = BEST_SECONDS(10, offers = curb_Curb_search(&curb, &zone, &query, minutes, taken));
+  EXPECT(offers.kind == curb_OffersOrProblem_ok);
+  return (TimedSearch){offers.ok, seconds};
 }
 
 static TimedSearch search(const Block *block, int64_t horizon, int64_t minutes, const curb_Space taken[SPACES]) {

@@ -1,21 +1,12 @@
 // Tests that an answer takes only the work that it needs. Most tests compare the processor time of
 // two calls, so they don't depend on how fast or busy the machine is.
-#include "fixtures.h"
+#include "blocks.h"
 #include "timer.h"
 
-enum { MAX_SIGNS = 2000 };
-static const int64_t resident = 1;
 static curb_TimeZone zone;
 
-typedef struct { int64_t length; size_t count; curb_Sign signs[MAX_SIGNS]; } Block;
 typedef struct { curb_Answer answer; double seconds; } Timed;
-
-static void add(Block *block, curb_Sign sign) {
-  EXPECT(block->count < MAX_SIGNS);
-  block->signs[block->count++] = sign;
-}
-
-static curb_Curb curb_of(const Block *block) { return (curb_Curb){block->length, {block->signs, block->count}}; }
+typedef struct { curb_Offers offers; double seconds; } TimedSearch;
 
 static Timed ask_with_passes(const Block *block, curb_Query query, curb_PassSlice passes) {
   curb_Curb curb = curb_of(block);
@@ -27,26 +18,16 @@ static Timed ask_with_passes(const Block *block, curb_Query query, curb_PassSlic
 
 static Timed ask(const Block *block, curb_Query query) { return ask_with_passes(block, query, (curb_PassSlice){0}); }
 
-static curb_Sign two_hours_except_residents(int64_t from, int64_t to) {
-  curb_Sign sign = two_hours(from, to);
-  sign.precedence = 1;
-  sign.lifted_by = (curb_IntSlice){&resident, 1};
-  return sign;
+// This takes ten rounds, since a shared machine can be ten times slower for several in a row.
+static TimedSearch search_for(const Block *block, curb_Query query, int64_t minutes, curb_SpaceSlice taken) {
+  curb_Curb curb = curb_of(block);
+  curb_OffersOrProblem offers;
+  double seconds = BEST_SECONDS(10, offers = curb_Curb_search(&curb, &zone, &query, minutes, taken));
+  EXPECT(offers.kind == curb_OffersOrProblem_ok);
+  return (TimedSearch){offers.ok, seconds};
 }
 
-// No parking in the daytime, apart from a two-hour bay of 6 m at the start of every 10 m.
-static Block block_of_bays(int bays) {
-  Block block = {.length = bays * 1000};
-  add(&block, (curb_Sign){.rule = {.kind = curb_Rule_no_parking}, .to = block.length,
-                          .schedule = {.hours = {&daytime, 1}}});
-  for (int i = 0; i < bays; i++) add(&block, two_hours_except_residents(i * 1000, i * 1000 + 600));
-  return block;
-}
-
-// This car sticks out of the last bay.
-static curb_Query car_at_the_end(const Block *block, int64_t horizon) {
-  return (curb_Query){.position = block->length - 500, .length = 450, .arrival = nine_am, .horizon = horizon};
-}
+// ---- Checks with a far horizon ----
 
 static void test_two_hours_in_a_bay_with_the_farthest_horizon(void) {
   Block block = block_of_bays(20);
@@ -68,6 +49,70 @@ static void test_bays_that_are_passed_cost_little(void) {
   EXPECT(last.answer.longer.is_some && last.answer.longer.value.stay.departure == query.horizon);
   EXPECT(last.seconds < 10 * first.seconds);
 }
+
+static void test_time_after_the_answer_costs_little(void) {
+  int tried = 0;
+  for (int i = 0; i < 400; i++) {
+    Block block = some_block();
+    curb_Query query = some_query(&block);
+    Timed far = ask(&block, query);
+    curb_Stay last = far.answer.longer.is_some ? far.answer.longer.value.stay : far.answer.stay;
+    if (!last.sign.is_some) continue;
+
+    query.horizon = last.departure + WEEK;
+    EXPECT(far.seconds < 50 * ask(&block, query).seconds);
+    tried++;
+  }
+  EXPECT(tried >= 100);
+}
+
+// ---- Searches ----
+
+// A search should take a few milliseconds at most. These take up to 2, so this leaves room for a slow machine.
+static const double search_seconds = 0.010;
+
+static TimedSearch search(const Block *block, int64_t horizon, int64_t minutes, const curb_Space taken[SPACES]) {
+  curb_Query query = {.position = BLOCK / 2, .length = 450, .arrival = nine_am, .horizon = horizon};
+  return search_for(block, query, minutes, (curb_SpaceSlice){taken, SPACES});
+}
+
+static void test_a_month_is_searched_in_milliseconds(void) {
+  int unserved = 0;
+  for (int i = 0; i < 300; i++) {
+    curb_Hours hours[SIGNS];
+    curb_Space taken[SPACES];
+    Block block = some_crowded_block(hours);
+    take_spaces(taken);
+    TimedSearch timed = search(&block, nine_am + 30 * DAY, 1 + below(40 << below(11)), taken);
+    EXPECT(timed.seconds < search_seconds);
+    unserved += !timed.offers.soonest.is_some;
+  }
+  EXPECT(50 <= unserved && unserved <= 250);
+}
+
+// Every start of the month misses by just a minute, so trying one after another would be slow.
+static void test_near_misses_are_searched_in_milliseconds(void) {
+  Block block = {.length = BLOCK};
+  curb_Space taken[SPACES];
+  take_spaces(taken);
+  for (int i = 0; i < SIGNS; i++) {
+    add(&block, (curb_Sign){.rule = {.kind = curb_Rule_limit, .limit = 120}, .from = i * 100, .to = BLOCK - i * 100});
+  }
+
+  TimedSearch timed = search(&block, nine_am + 30 * DAY, 121, taken);
+  EXPECT(!timed.offers.soonest.is_some && timed.seconds < search_seconds);
+}
+
+static void test_time_after_the_offers_costs_little(void) {
+  Block block = block_of_bays(BLOCK / 1000);
+  curb_Space taken[SPACES];
+  take_spaces(taken);
+  TimedSearch near = search(&block, nine_am + 60 * DAY, 180, taken), far = search(&block, curb_max_time, 180, taken);
+  EXPECT(far.offers.here.is_some && far.offers.here.value.start == near.offers.here.value.start);
+  EXPECT(far.seconds < 10 * near.seconds);
+}
+
+// ---- Long passes, and far dates that end a stay ----
 
 // The days until a pass runs out are skipped, even for a ban that's set aside on all of them. Following them
 // would take most of a second.
@@ -108,82 +153,6 @@ static void test_a_far_date_ends_the_stay_in_100_bays(void) {
   EXPECT(far_ban.seconds < 3 * no_time.seconds);
 }
 
-// ---- Random blocks ----
-
-static int below(int bound) {
-  static uint64_t state = 1;
-  state = state * 6364136223846793005u + 1442695040888963407u;
-  return (state >> 33) % bound;
-}
-
-// There are few of these, so that one sign often sets another aside for all of its hours.
-static const curb_Hours lines[] = {
-  {.days = curb_weekdays, .start = 8 * 60, .end = 18 * 60},
-  {.days = curb_every_day, .start = 22 * 60, .end = 6 * 60},
-  {.days = curb_tuesday, .start = 6 * 60, .end = 8 * 60, .only_weeks = curb_last_week, .only_months = 1 << 3},
-};
-
-static curb_Rule some_rule(void) {
-  if (below(3) == 0) return (curb_Rule){.kind = below(2) ? curb_Rule_no_parking : curb_Rule_free};
-  return (curb_Rule){.kind = curb_Rule_limit, .limit = 30 << below(10)};
-}
-
-static void shuffle(Block *block) {
-  for (size_t i = 1; i < block->count; i++) {
-    curb_Sign *other = &block->signs[below(i + 1)], sign = block->signs[i];
-    block->signs[i] = *other;
-    *other = sign;
-  }
-}
-
-// A ban with up to 60 bays in it, and a few other signs that may be temporary, in any order.
-static Block some_block(void) {
-  int bays = 1 + below(60);
-  Block block = {.length = bays * 1000};
-  curb_Schedule usual = {.hours = {&lines[below(2)], 1 + below(2)}};
-  add(&block, (curb_Sign){.rule = {.kind = curb_Rule_no_parking}, .to = block.length, .schedule = usual});
-
-  for (int i = 0; i < bays; i++) {
-    curb_Rule rule = some_rule();
-    add(&block, (curb_Sign){.rule = rule, .from = i * 1000, .to = i * 1000 + 400 + below(601), .precedence = 1,
-                            .schedule = usual, .lifted_by = {&resident, rule.kind != curb_Rule_free}});
-  }
-
-  for (int others = below(3); others > 0; others--) {
-    int64_t from = below(block.length);
-    add(&block, (curb_Sign){.rule = some_rule(), .from = from, .to = from + 1 + below(block.length),
-                            .precedence = below(3),
-                            .schedule = {.hours = {&lines[below(3)], below(2)},
-                                         .starts = {below(2), nine_am + below(400 * DAY)}}});
-  }
-
-  shuffle(&block);
-  return block;
-}
-
-// The horizon is 50 years off.
-static curb_Query some_query(const Block *block) {
-  int64_t arrival = nine_am + below(WEEK);
-  return (curb_Query){.position = below(block->length - 449), .length = 450, .permits = {&resident, below(2)},
-                      .arrival = arrival, .horizon = arrival + (int64_t)50 * 365 * DAY};
-}
-
-static void test_time_after_the_answer_costs_little(void) {
-  int tried = 0;
-  for (int i = 0; i < 400; i++) {
-    Block block = some_block();
-    curb_Query query = some_query(&block);
-    Timed far = ask(&block, query);
-    curb_Stay last = far.answer.longer.is_some ? far.answer.longer.value.stay : far.answer.stay;
-    if (!last.sign.is_some) continue;
-
-    query.horizon = last.departure + WEEK;
-    EXPECT(far.seconds < 50 * ask(&block, query).seconds);
-    tried++;
-  }
-  EXPECT(tried >= 100);
-}
-
 // A resident could stay in any bay for good, until a far date ends that in all of them. Whatever happens on that date,
 // and whatever the hours, limits and order of the signs, the other bays should add little to the vehicle's own.
 static void test_a_far_date_costs_no_more_than_none(void) {
@@ -220,85 +189,6 @@ static void test_a_far_date_costs_no_more_than_none(void) {
   }
 }
 
-// ---- Searches ----
-
-// A search should take a few milliseconds at most. These take up to 2, so this leaves room for a slow machine.
-static const double search_seconds = 0.010;
-enum { SIGNS = 30, SPACES = 20, BLOCK = 8000 };
-
-typedef struct { curb_Offers offers; double seconds; } TimedSearch;
-
-// This takes ten rounds, since a shared machine can be ten times slower for several in a row.
-static TimedSearch search_for(const Block *block, curb_Query query, int64_t minutes, curb_SpaceSlice taken) {
-  curb_Curb curb = curb_of(block);
-  curb_OffersOrProblem offers;
-  double seconds = BEST_SECONDS(10, offers = curb_Curb_search(&curb, &zone, &query, minutes, taken));
-  EXPECT(offers.kind == curb_OffersOrProblem_ok);
-  return (TimedSearch){offers.ok, seconds};
-}
-
-static TimedSearch search(const Block *block, int64_t horizon, int64_t minutes, const curb_Space taken[SPACES]) {
-  curb_Query query = {.position = BLOCK / 2, .length = 450, .arrival = nine_am, .horizon = horizon};
-  return search_for(block, query, minutes, (curb_SpaceSlice){taken, SPACES});
-}
-
-// Each is free again within the month.
-static void take_spaces(curb_Space taken[SPACES]) {
-  for (int i = 0; i < SPACES; i++) {
-    int64_t from = below(BLOCK);
-    taken[i] = (curb_Space){from, from + 1 + below(450), {true, nine_am + below(30 * DAY)}};
-  }
-}
-
-// The signs overlap, and each has daily hours of its own, which are kept in `hours`.
-static Block some_crowded_block(curb_Hours hours[SIGNS]) {
-  Block block = {.length = BLOCK};
-  int margin = 1 + below(BLOCK / 2);
-  for (int i = 0; i < SIGNS; i++) {
-    int start = below(1440);
-    hours[i] = (curb_Hours){.days = curb_every_day, .start = start, .end = (start + 1 + below(600)) % 1440};
-    add(&block, (curb_Sign){.rule = some_rule(), .from = below(margin), .to = BLOCK - below(margin),
-                            .precedence = below(10), .schedule = {.hours = {&hours[i], 1}}});
-  }
-  return block;
-}
-
-static void test_a_month_is_searched_in_milliseconds(void) {
-  int unserved = 0;
-  for (int i = 0; i < 300; i++) {
-    curb_Hours hours[SIGNS];
-    curb_Space taken[SPACES];
-    Block block = some_crowded_block(hours);
-    take_spaces(taken);
-    TimedSearch timed = search(&block, nine_am + 30 * DAY, 1 + below(40 << below(11)), taken);
-    EXPECT(timed.seconds < search_seconds);
-    unserved += !timed.offers.soonest.is_some;
-  }
-  EXPECT(50 <= unserved && unserved <= 250);
-}
-
-// Every start of the month misses by just a minute, so trying one after another would be slow.
-static void test_near_misses_are_searched_in_milliseconds(void) {
-  Block block = {.length = BLOCK};
-  curb_Space taken[SPACES];
-  take_spaces(taken);
-  for (int i = 0; i < SIGNS; i++) {
-    add(&block, (curb_Sign){.rule = {.kind = curb_Rule_limit, .limit = 120}, .from = i * 100, .to = BLOCK - i * 100});
-  }
-
-  TimedSearch timed = search(&block, nine_am + 30 * DAY, 121, taken);
-  EXPECT(!timed.offers.soonest.is_some && timed.seconds < search_seconds);
-}
-
-static void test_time_after_the_offers_costs_little(void) {
-  Block block = block_of_bays(BLOCK / 1000);
-  curb_Space taken[SPACES];
-  take_spaces(taken);
-  TimedSearch near = search(&block, nine_am + 60 * DAY, 180, taken), far = search(&block, curb_max_time, 180, taken);
-  EXPECT(far.offers.here.is_some && far.offers.here.value.start == near.offers.here.value.start);
-  EXPECT(far.seconds < 10 * near.seconds);
-}
-
 // ---- Signs whose dates have ended ----
 
 static void test_closures_that_are_over_cost_little(void) {
@@ -323,18 +213,6 @@ static void test_closures_that_are_over_cost_little(void) {
   EXPECT(soonest.stretch.from == 0 && soonest.stretch.to == BLOCK);
   EXPECT(searched.offers.here.is_some && searched.offers.here.value.start == nine_am);
   EXPECT(searched.seconds < 10 * search_for(&block, near, 180, (curb_SpaceSlice){0}).seconds);
-}
-
-// Adds signs of any kind that have come down by `ended`. Half of them lie around `position`.
-static Block with_ended_signs(Block block, int64_t position, int64_t ended) {
-  for (int i = 0; i < 200; i++) {
-    int64_t from = i % 2 ? below(block.length) : position - 450 + below(900);
-    int64_t ends = ended - (below(2) ? below(400 * DAY) : 0);
-    add(&block, (curb_Sign){.rule = some_rule(), .from = from, .to = from + 1 + below(1500), .precedence = below(5),
-                            .schedule = {.hours = {&lines[below(3)], below(2)},
-                                         .starts = {below(2), ends - 1 - below(WEEK)}, .ends = {true, ends}}});
-  }
-  return block;
 }
 
 // Whatever the rest of the block costs, they may add only about what they do with a near horizon. So they mustn't be
@@ -391,16 +269,20 @@ int main(void) {
 
   test_two_hours_in_a_bay_with_the_farthest_horizon();
   test_bays_that_are_passed_cost_little();
-  test_a_long_pass_costs_little();
-  test_a_far_date_ends_the_stay_in_100_bays();
   test_time_after_the_answer_costs_little();
+
   test_a_month_is_searched_in_milliseconds();
   test_near_misses_are_searched_in_milliseconds();
   test_time_after_the_offers_costs_little();
+
+  test_a_long_pass_costs_little();
+  test_a_far_date_ends_the_stay_in_100_bays();
   test_a_far_date_costs_no_more_than_none();
+
   test_closures_that_are_over_cost_little();
   test_ended_signs_add_little_to_any_check();
   test_ended_signs_add_little_to_any_search();
   test_signs_that_end_soon_cost_little();
+
   curb_drop_TimeZone(&zone);
 }

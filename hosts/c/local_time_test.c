@@ -10,13 +10,16 @@
 
 enum { HOUR = 3600, DAY = 24 * HOUR };
 
-// Each place for a time. A search for a minute offers the moment that its arrival or its space's time means.
-static const struct { const char *before, *after; bool has_seconds, is_offered; } places[] = {
-  {"2000 450 '", "'", false, false},
-  {"2000 450 '%F 00:00' 'resident@", "'", true, false},
-  {"search 2000 450 '", "' 1", true, true},
-  {"search 2000 450 '%F 00:00' 1 '0..8000@", "'", true, true},
-  {"search 2000 450 '%F 00:00' 1 'resident@", "'", true, false},
+// A place for a time, which is in a question's own words or in the permit or space that follows them. Both are
+// formats for strftime. A search for a minute offers the moment that its arrival or its space's time means.
+typedef struct { const char *question, *permit_or_space; bool is_offered; } Place;
+
+static const Place places[] = {
+  {"2000 450 '%F %R'", "", false},
+  {"2000 450 '%F 00:00'", "'resident@%F %T'", false},
+  {"search 2000 450 '%F %T' 1", "", true},
+  {"search 2000 450 '%F 00:00' 1", "'0..8000@%F %T'", true},
+  {"search 2000 450 '%F 00:00' 1", "'resident@%F %T'", false},
 };
 
 // Passes that ran out long ago, in winter and in summer, and so should change nothing.
@@ -24,15 +27,12 @@ static const char *const others[] = {"", "'mover@1971-01-06 15:00'", "'mover@197
 
 typedef struct { int status; char output[1024]; } Run;
 
-static Run run(const char *program, size_t place, const struct tm *wall, const char *first, const char *last) {
-  char before[128], time[32], command[512];
-  strftime(before, sizeof before, places[place].before, wall);
-  strftime(time, sizeof time, places[place].has_seconds ? "%F %T" : "%F %R", wall);
-
-  // A pass can only come first if the time is in a permit or a space, which is the last word of `before`.
-  int split = strchr(before, '@') ? strrchr(before, ' ') + 1 - before : 0;
-  snprintf(command, sizeof command, "%s %.*s %s %s%s%s %s 2>&1", program, split, before, split ? first : "",
-           before + split, time, places[place].after, last);
+// `before` and `after` go on either side of the place's permit or space.
+static Run run(const char *program, Place place, const struct tm *wall, const char *before, const char *after) {
+  char question[64], permit_or_space[64] = "", command[512];
+  strftime(question, sizeof question, place.question, wall);
+  strftime(permit_or_space, sizeof permit_or_space, place.permit_or_space, wall);
+  snprintf(command, sizeof command, "%s %s %s %s %s 2>&1", program, question, before, permit_or_space, after);
 
   Run result = {0};
   FILE *stream = popen(command, "r");
@@ -63,7 +63,7 @@ int main(int argc, char **argv) {
 
   int tally[3] = {0};
   for (int i = 0; i < 300; i++) {
-    size_t place = i % (sizeof places / sizeof *places);
+    Place place = places[i % (sizeof places / sizeof *places)];
     struct tm wall = some_time();
     int count = times_shown(wall);
     tally[count]++;
@@ -76,7 +76,7 @@ int main(int argc, char **argv) {
     char expected[64] = "";
     if (count == 0) strcpy(expected, "parkhere: the clocks never show that time\n");
     if (count == 2) strcpy(expected, "parkhere: the clocks show that time twice\n");
-    if (count == 1 && places[place].is_offered) {
+    if (count == 1 && place.is_offered) {
       strftime(expected, sizeof expected, wall.tm_sec ? "Soonest: %a %F %T," : "Soonest: %a %F %R,", &wall);
     }
     EXPECT(strncmp(alone.output, expected, strlen(expected)) == 0);

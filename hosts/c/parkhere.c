@@ -53,17 +53,41 @@ static const curb_Sign signs[] = {
 
 static const curb_Curb block = {.length = 8000, .signs = SLICE(signs)};
 
-static const char check_usage[] =
-  "usage: parkhere POSITION_CM LENGTH_CM 'YYYY-MM-DD HH:MM' [resident] [commercial] [mover]\n"
-  "                ['PERMIT@YYYY-MM-DD HH:MM[:SS]']...\n";
-static const char search_usage[] =
-  "usage: parkhere search POSITION_CM LENGTH_CM 'YYYY-MM-DD HH:MM[:SS]' MINUTES [resident] [commercial] [mover]\n"
-  "                       ['PERMIT@YYYY-MM-DD HH:MM[:SS]']... ['FROM_CM..TO_CM[@YYYY-MM-DD HH:MM[:SS]]']...\n";
+// ---- Reading the arguments ----
 
-static bool is_search;
+// How a question is written. It begins with the position, the length, the arrival and any need, and then come any
+// permits and taken spaces.
+typedef struct {
+  const char *usage;
+  bool arrival_allows_seconds, has_need, allows_spaces;
+} Syntax;
+
+static const Syntax check_syntax = {
+  .usage = "usage: parkhere POSITION_CM LENGTH_CM 'YYYY-MM-DD HH:MM' [resident] [commercial] [mover]\n"
+           "                ['PERMIT@YYYY-MM-DD HH:MM[:SS]']...\n",
+};
+
+static const Syntax search_syntax = {
+  .usage =
+    "usage: parkhere search POSITION_CM LENGTH_CM 'YYYY-MM-DD HH:MM[:SS]' MINUTES [resident] [commercial] [mover]\n"
+    "                       ['PERMIT@YYYY-MM-DD HH:MM[:SS]']... ['FROM_CM..TO_CM[@YYYY-MM-DD HH:MM[:SS]]']...\n",
+  .arrival_allows_seconds = true,
+  .has_need = true,
+  .allows_spaces = true,
+};
+
+// What the library is asked. Only a search has a need and taken spaces.
+typedef struct {
+  curb_Query query;
+  curb_PassSlice passes;
+  int64_t minutes;
+  curb_SpaceSlice taken;
+} Question;
+
+static const char *usage;  // This follows every refusal.
 
 static _Noreturn void refuse(const char *why) {
-  fprintf(stderr, "parkhere: %s\n%s", why, is_search ? search_usage : check_usage);
+  fprintf(stderr, "parkhere: %s\n%s", why, usage);
   exit(2);
 }
 
@@ -109,19 +133,11 @@ static int64_t read_permit(const char *name) {
   refuse("there's no such permit");
 }
 
-// What the driver shows. Each array has room for all of the arguments.
-typedef struct {
-  int64_t *permits;
-  curb_Pass *passes;
-  size_t permit_count, pass_count;
-} Wallet;
-
-// Adds a permit, such as "resident" or "resident@2027-01-06 15:00", cutting up the text.
-static void add_permit(Wallet *wallet, char *text) {
+// Reads a permit that runs out, such as "resident@2027-01-06 15:00", cutting up the text.
+static curb_Pass read_pass(char *text) {
   char *runs_out = text;
   int64_t permit = read_permit(strsep(&runs_out, "@"));
-  if (runs_out) wallet->passes[wallet->pass_count++] = (curb_Pass){permit, read_local_time(runs_out, true)};
-  else wallet->permits[wallet->permit_count++] = permit;
+  return (curb_Pass){permit, read_local_time(runs_out, true)};
 }
 
 // Reads a taken space, such as "6000..8000" or "6000..8000@2027-01-06 10:30:15", cutting up the text.
@@ -135,24 +151,29 @@ static curb_Space read_space(char *text) {
   return space;
 }
 
-// `words` are the position, the length and the arrival.
-static curb_Query read_query(char **words, curb_IntSlice permits) {
-  int64_t arrival = read_local_time(words[2], is_search);
-  return (curb_Query){
-    .position = read_centimeters(words[0]),
-    .length = read_centimeters(words[1]),
-    .permits = permits,
-    .arrival = arrival,
-    .horizon = arrival + DAYS_AHEAD * 86400,
-  };
+// The question's lists are kept in `permits`, `passes` and `taken`, which each have room for all of the words.
+static Question read_question(const Syntax *syntax, int count, char **words, int64_t *permits, curb_Pass *passes,
+                              curb_Space *taken) {
+  int fixed_words = syntax->has_need ? 4 : 3;
+  if (count < fixed_words) refuse("too few arguments");
+
+  Question question = {.query.permits.data = permits, .passes.data = passes, .taken.data = taken};
+  for (int i = fixed_words; i < count; i++) {
+    char *word = words[i];
+    if (syntax->allows_spaces && !isalpha((unsigned char)word[0])) taken[question.taken.size++] = read_space(word);
+    else if (strchr(word, '@')) passes[question.passes.size++] = read_pass(word);
+    else permits[question.query.permits.size++] = read_permit(word);
+  }
+
+  question.query.arrival = read_local_time(words[2], syntax->arrival_allows_seconds);
+  question.query.horizon = question.query.arrival + DAYS_AHEAD * 86400;
+  question.query.position = read_centimeters(words[0]);
+  question.query.length = read_centimeters(words[1]);
+  if (syntax->has_need) question.minutes = read_number(words[3], "the need is a whole number of minutes");
+  return question;
 }
 
-// A daemon would make this once, and keep it.
-static curb_TimeZone make_zone(void) {
-  curb_TimeZoneOrBadTimeZone zone = curb_TimeZone_new((curb_Bytes){(const uint8_t *)time_zone, strlen(time_zone)});
-  if (zone.kind != curb_TimeZoneOrBadTimeZone_ok) refuse("can't read the time zone");
-  return zone.ok;
-}
+// ---- Printing ----
 
 static const char *describe(curb_Problem problem, curb_PassSlice passes) {
   static char text[96];
@@ -193,50 +214,33 @@ static void print_stretch(curb_Stretch stretch, int64_t arrival) {
   print_stay(stretch.stay, arrival);
 }
 
-static void check(int count, char **words) {
-  if (count < 3) refuse("too few arguments");
-  int64_t permits[count];
-  curb_Pass passes[count];
-  Wallet wallet = {.permits = permits, .passes = passes};
-  for (int i = 3; i < count; i++) add_permit(&wallet, words[i]);
-  curb_Query query = read_query(words, (curb_IntSlice){permits, wallet.permit_count});
-  curb_PassSlice shown = {passes, wallet.pass_count};
+// ---- Asking the library ----
 
-  curb_TimeZone zone = make_zone();
-  curb_AnswerOrProblem answer = curb_Curb_check_with_passes(&block, &zone, &query, shown);
-  curb_drop_TimeZone(&zone);
-  if (answer.kind != curb_AnswerOrProblem_ok) refuse(describe(answer.failed, shown));
+// A daemon would make this once, and keep it.
+static curb_TimeZone make_zone(void) {
+  curb_TimeZoneOrBadTimeZone zone = curb_TimeZone_new((curb_Bytes){(const uint8_t *)time_zone, strlen(time_zone)});
+  if (zone.kind != curb_TimeZoneOrBadTimeZone_ok) refuse("can't read the time zone");
+  return zone.ok;
+}
+
+static void check(const curb_TimeZone *zone, Question question) {
+  curb_AnswerOrProblem answer = curb_Curb_check_with_passes(&block, zone, &question.query, question.passes);
+  if (answer.kind != curb_AnswerOrProblem_ok) refuse(describe(answer.failed, question.passes));
 
   printf("Here: ");
-  print_stay(answer.ok.stay, query.arrival);
+  print_stay(answer.ok.stay, question.query.arrival);
   if (answer.ok.longer.is_some) {
     printf("Longer ");
-    print_stretch(answer.ok.longer.value, query.arrival);
+    print_stretch(answer.ok.longer.value, question.query.arrival);
   } else {
     puts("Nowhere on this block allows longer.");
   }
 }
 
-static void search(int count, char **words) {
-  if (count < 4) refuse("too few arguments");
-  int64_t permits[count];
-  curb_Pass passes[count];
-  Wallet wallet = {.permits = permits, .passes = passes};
-  curb_Space taken[count];
-  size_t taken_count = 0;
-  for (int i = 4; i < count; i++) {
-    if (isalpha((unsigned char)words[i][0])) add_permit(&wallet, words[i]);
-    else taken[taken_count++] = read_space(words[i]);
-  }
-  curb_Query query = read_query(words, (curb_IntSlice){permits, wallet.permit_count});
-  curb_PassSlice shown = {passes, wallet.pass_count};
-  int64_t minutes = read_number(words[3], "the need is a whole number of minutes");
-
-  curb_TimeZone zone = make_zone();
+static void search(const curb_TimeZone *zone, Question question) {
   curb_OffersOrProblem offers =
-    curb_Curb_search_with_passes(&block, &zone, &query, minutes, (curb_SpaceSlice){taken, taken_count}, shown);
-  curb_drop_TimeZone(&zone);
-  if (offers.kind != curb_OffersOrProblem_ok) refuse(describe(offers.failed, shown));
+    curb_Curb_search_with_passes(&block, zone, &question.query, question.minutes, question.taken, question.passes);
+  if (offers.kind != curb_OffersOrProblem_ok) refuse(describe(offers.failed, question.passes));
 
   if (offers.ok.soonest.is_some) {
     curb_Soonest soonest = offers.ok.soonest.value;
@@ -257,7 +261,18 @@ static void search(int count, char **words) {
 
 int main(int argc, char **argv) {
   setenv("TZ", time_zone, 1);  // This is only for reading and printing times here.
-  is_search = argc > 1 && strcmp(argv[1], "search") == 0;
-  if (is_search) search(argc - 2, argv + 2);
-  else check(argc - 1, argv + 1);
+  bool is_search = argc > 1 && strcmp(argv[1], "search") == 0;
+  const Syntax *syntax = is_search ? &search_syntax : &check_syntax;
+  usage = syntax->usage;
+
+  int first = is_search ? 2 : 1;
+  int64_t permits[argc];
+  curb_Pass passes[argc];
+  curb_Space taken[argc];
+  Question question = read_question(syntax, argc - first, argv + first, permits, passes, taken);
+
+  curb_TimeZone zone = make_zone();
+  if (is_search) search(&zone, question);
+  else check(&zone, question);
+  curb_drop_TimeZone(&zone);
 }

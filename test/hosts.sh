@@ -12,6 +12,8 @@ compile parkhere
 sh hosts/c/parkhere_cases.sh >dist/parkhere.txt 2>&1
 diff -u hosts/c/parkhere_expected.txt dist/parkhere.txt
 
+sh hosts/c/readme_examples.sh
+
 compile local_time_test
 dist/local_time_test dist/parkhere
 

@@ -30,8 +30,9 @@ pub fn first_start(search: Search, from: Int, to: Int, length: Int, earliest: Ti
   var start = earliest, span = first_round, survey = Survey(search, earliest)
   while start + search.need <= search.horizon {
     decreases (max_time - start, 4 * max_time - span)
-    invariant first_round <= span <= 4 * max_time
     invariant span <= 2 * max_time or start + search.need > search.horizon
+
+    // The survey is never past the start, so it has forgotten no sign that still matters.
     invariant identical(survey.search, search) and survey.now <= start
 
     // No start that's been skipped would have done.

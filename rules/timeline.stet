@@ -91,6 +91,8 @@ pub fn Timeline.without(self, other: Timeline) -> Timeline {
     spec done = if index == 0 { 0 } else { @spans[index - 1].to }
 
     invariant rest.ends_by(done)
+
+    // What's been added is right up to the end of the last span.
     invariant every t: Time { rest.has(t) == (t < done and @has(t) and not other.has(t)) }
 
     var now = span.from
